@@ -1,0 +1,12 @@
+# Notes
+
+## Open questions
+- **How large is a board?** The spec doesn't say. A set of cells is one 64-bit word here, which is what makes the shifts and the line table fast, so a board is any shape that fits in 8 rows and 8 columns. A larger one is refused. Boards such as 10 by 10 would need wider words and a longer table.
+- **Who gets the empty cells when a game ends early?** The spec doesn't say. Nobody does: a margin is one side's discs minus the other's. Othello tournaments give them to the winner, but a board with holes can have cells that nobody could ever play.
+
+## Rules that must always hold
+1. A disc that's marked permanent never flips in any later legal play.
+2. A move flips exactly the enemy lines that it traps. It never flips across a hole, or around an edge.
+3. A player passes only when they have no legal move.
+4. The margin that the solver gives is the exact result of perfect play, and pruning with permanent discs never changes it.
+5. The moves that the solver gives are legal, and reach the margin that it gives.
