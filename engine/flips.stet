@@ -1,0 +1,31 @@
+// Finds moves and flips for all the cells of a line at once.
+//
+// A hole holds neither side's disc, so a run stops at one just as it does at an empty cell.
+import ./grid { Cell, Cells, backward, forward, only, run_backward, run_forward }
+
+// Returns the enemy discs that a disc placed on the cell would turn over.
+pub inline fn flips(own: Cells, enemy: Cells, cell: Cell) -> Cells {
+  disc = only(cell)
+  var flipped: Cells = 0
+  for axis in 0..4 {
+    ahead = run_forward(disc, enemy, axis)
+    behind = run_backward(disc, enemy, axis)
+    trapped_ahead = if forward(ahead, axis) & own != 0 { ahead } else { 0 }
+    trapped_behind = if backward(behind, axis) & own != 0 { behind } else { 0 }
+    flipped |= trapped_ahead | trapped_behind
+  }
+
+  flipped
+}
+
+// Returns the empty cells on which a disc would turn something over.
+pub inline fn placements(own: Cells, enemy: Cells, empty: Cells) -> Cells {
+  var ends: Cells = 0
+  for axis in 0..4 {
+    ahead = run_forward(own, enemy, axis)
+    behind = run_backward(own, enemy, axis)
+    ends |= forward(ahead, axis) | backward(behind, axis)
+  }
+
+  ends & empty
+}

@@ -1,0 +1,61 @@
+// Sets of cells on an 8 by 8 grid, and the shifts that move them along its four axes.
+
+// The cell in a given row and column is number 8 * row + column. Row 0 is at the top.
+pub type Cell = Int where 0 <= it < 64
+
+// A set of cells, in which bit n stands for cell n.
+pub type Cells = u64
+
+// Rows, columns, rising diagonals and falling diagonals, in that order.
+pub type Axis = Int where 0 <= it < 4
+
+type Step = Int where 1 <= it <= 9
+
+const everywhere: Cells = 0xffff_ffff_ffff_ffff
+const not_left: Cells = 0xfefe_fefe_fefe_fefe
+const not_right: Cells = 0x7f7f_7f7f_7f7f_7f7f
+
+// These have an item for each axis, so a loop over the axes becomes vector instructions. The masks
+// drop a cell that a shift has carried around the side of the grid.
+const steps: [Step; 4] = [1, 8, 7, 9]
+const forward_masks: [Cells; 4] = [not_left, everywhere, not_right, not_left]
+const backward_masks: [Cells; 4] = [not_right, everywhere, not_left, not_right]
+
+pub inline fn only(cell: Cell) -> Cells { u64(1) << cell }
+
+pub inline fn has(cells: Cells, cell: Cell) -> Bool { (cells >> cell) & 1 == 1 }
+
+// Moves each cell one step along the axis, toward the higher numbers.
+pub inline fn forward(cells: Cells, axis: Axis) -> Cells {
+  (cells <<% steps[axis]) & forward_masks[axis]
+}
+
+pub inline fn backward(cells: Cells, axis: Axis) -> Cells {
+  (cells >> steps[axis]) & backward_masks[axis]
+}
+
+// Returns the cells of `through` that can be reached by going forward from a cell in `from` without
+// a gap. It's a parallel prefix: its rounds go one, two and four cells, which covers any line.
+pub inline fn run_forward(from: Cells, through: Cells, axis: Axis) -> Cells {
+  step = steps[axis]
+  ones = through & forward_masks[axis]
+  twos = ones & (ones <<% step)
+  fours = twos & (twos <<% (2 * step))
+
+  var run = from | (ones & (from <<% step))
+  run |= twos & (run <<% (2 * step))
+  run |= fours & (run <<% (4 * step))
+  run & through
+}
+
+pub inline fn run_backward(from: Cells, through: Cells, axis: Axis) -> Cells {
+  step = steps[axis]
+  ones = through & backward_masks[axis]
+  twos = ones & (ones >> step)
+  fours = twos & (twos >> (2 * step))
+
+  var run = from | (ones & (from >> step))
+  run |= twos & (run >> (2 * step))
+  run |= fours & (run >> (4 * step))
+  run & through
+}
