@@ -59,3 +59,23 @@ pub inline fn run_backward(from: Cells, through: Cells, axis: Axis) -> Cells {
   run |= fours & (run >> (4 * step))
   run & through
 }
+
+// Returns the lowest cell of a set. `cells &= cells - 1` then removes it.
+pub inline fn first(cells: Cells) -> Cell {
+  require cells != 0
+
+  cells.trailing_zeros()
+}
+
+// Lists the cells of a set, row by row.
+pub fn list(cells: Cells) -> List<Cell> {
+  var found = List<Cell>()
+  for cell in 0..64 {
+    if has(cells, cell) { found.push(cell) }
+  }
+
+  found
+}
+
+// Names a cell by its column and row, from a1 at the top left to h8 at the bottom right.
+pub fn name(cell: Cell) -> Text { "{Char(u8('a') + u8(cell % 8))}{cell / 8 + 1}" }

@@ -32,6 +32,21 @@ pub fn Game.placements(self) -> List<Int> {
   List.filled_by(64, cell => cell).filter(cell => not @flips(cell).is_empty())
 }
 
+pub fn Game.passed(self) -> Game {
+  var next = self
+  for edit content in next.grid {
+    if content == :own { content = :enemy } else if content == :enemy { content = :own }
+  }
+
+  next
+}
+
+pub fn Game.placed(self, cell: Int) -> Game {
+  var next = self
+  for changed in @flips(cell) + [cell] { next.grid[changed] = :own }
+  next.passed()
+}
+
 pub fn Game.cells_with(self, content: Content) -> u64 {
   mask(List.filled_by(64, cell => cell).filter(cell => @grid[cell] == content))
 }

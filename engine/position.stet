@@ -1,0 +1,116 @@
+// A position, and the rules that say how it may change.
+import ./flips
+import ./grid { Cell, Cells }
+
+pub type Side = black | white
+
+pub fn Side.other(self) -> Side {
+  if self == :black { :white } else { :black }
+}
+
+pub type Move = place(Cell) | pass
+
+// `board` has every cell that isn't a hole, whether or not there's a disc on it.
+pub type Position {
+  pub readonly board: Cells,
+  pub readonly black: Cells,
+  pub readonly white: Cells,
+  pub readonly turn: Side,
+} where black & white == 0 and (black | white) & ~board == 0
+
+pub type SetupError = two_discs(Cell) | disc_in_hole(Cell)
+
+SetupError is Shown {
+  fn text(self) -> Text {
+    match self {
+      :two_discs(cell) => "{grid.name(cell)} has two discs"
+      :disc_in_hole(cell) => "{grid.name(cell)} has a disc, but is a hole"
+    }
+  }
+}
+
+pub type IllegalMove = hole | occupied | flips_nothing | must_place | game_over
+
+IllegalMove is Shown {
+  fn text(self) -> Text {
+    match self {
+      :hole => "that cell is a hole"
+      :occupied => "that cell already has a disc"
+      :flips_nothing => "a disc there would flip nothing"
+      :must_place => "a player who can place a disc may not pass"
+      :game_over => "the game is over"
+    }
+  }
+}
+
+// Any arrangement of discs is accepted, even one that no game could reach.
+pub fn Position.new(board: Cells, black: Cells, white: Cells, turn: Side) -> Position {
+  doubled = black & white
+  if doubled != 0 { fail SetupError.two_discs(grid.first(doubled)) }
+  sunk = (black | white) & ~board
+  if sunk != 0 { fail SetupError.disc_in_hole(grid.first(sunk)) }
+  Position { board, black, white, turn }
+}
+
+pub fn Position.discs(self, side: Side) -> Cells {
+  if side == :black { @black } else { @white }
+}
+
+pub fn Position.empty(self) -> Cells { @board & ~(@black | @white) }
+
+// Returns how many more discs the side has than its opponent. Empty cells count for nobody.
+pub fn Position.margin(self, side: Side) -> Int {
+  @discs(side).count_ones() - @discs(side.other()).count_ones()
+}
+
+// Returns the cells where the side could place a disc, if it were its turn.
+pub fn Position.placements(self, side: Side) -> Cells {
+  flips.placements(@discs(side), @discs(side.other()), @empty())
+}
+
+// Returns the discs that the player to move would turn over, which is none if the move is illegal.
+pub fn Position.flips(self, cell: Cell) -> Cells {
+  if not grid.has(@empty(), cell) { return 0 }
+  flips.flips(@discs(@turn), @discs(@turn.other()), cell)
+}
+
+pub fn Position.is_over(self) -> Bool { @placements(:black) == 0 and @placements(:white) == 0 }
+
+// Lists the legal moves. That's just a pass if no disc can be placed, and nothing if the game is
+// over.
+pub fn Position.moves(self) -> List<Move> {
+  if @is_over() { return [] }
+  cells = @placements(@turn)
+  if cells == 0 { return [:pass] }
+  grid.list(cells).map(cell => Move.place(cell))
+}
+
+// Returns the position that a move leads to.
+pub fn Position.after(self, move: Move) -> Position fails IllegalMove {
+  if @is_over() { fail :game_over }
+  :place(cell) = move else {
+    if @placements(@turn) != 0 { fail :must_place }
+    return Position { ..self, turn: @turn.other() }
+  }
+
+  if not grid.has(@board, cell) { fail :hole }
+  if not grid.has(@empty(), cell) { fail :occupied }
+  flipped = @flips(cell)
+  if flipped == 0 { fail :flips_nothing }
+
+  gained = flipped | grid.only(cell)
+  match @turn {
+    :black => Position {
+      board: @board,
+      black: @black | gained,
+      white: @white & ~gained,
+      turn: :white,
+    }
+    :white => Position {
+      board: @board,
+      black: @black & ~gained,
+      white: @white | gained,
+      turn: :black,
+    }
+  }
+}
