@@ -44,7 +44,8 @@ IllegalMove is Shown {
 }
 
 // Any arrangement of discs is accepted, even one that no game could reach.
-pub fn Position.new(board: Cells, black: Cells, white: Cells, turn: Side) -> Position {
+pub fn Position.new(board: Cells, black: Cells, white: Cells, turn: Side) -> Position
+    fails SetupError {
   doubled = black & white
   if doubled != 0 { fail SetupError.two_discs(grid.first(doubled)) }
   sunk = (black | white) & ~board
