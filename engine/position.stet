@@ -1,6 +1,7 @@
 // A position, and the rules that say how it may change.
 import ./flips
 import ./grid { Cell, Cells }
+import ./permanent { Shape }
 
 pub type Side = black | white
 
@@ -73,6 +74,12 @@ pub fn Position.placements(self, side: Side) -> Cells {
 pub fn Position.flips(self, cell: Cell) -> Cells {
   if not grid.has(@empty(), cell) { return 0 }
   flips.flips(@discs(@turn), @discs(@turn.other()), cell)
+}
+
+// Returns discs of both sides that no later play can flip. There may be others that it can't show.
+pub fn Position.permanent(self) -> Cells {
+  shape = Shape.new(@board)
+  shape.permanent(@black, @white) | shape.permanent(@white, @black)
 }
 
 pub fn Position.is_over(self) -> Bool { @placements(:black) == 0 and @placements(:white) == 0 }

@@ -47,22 +47,44 @@ pub fn Game.placed(self, cell: Int) -> Game {
   next.passed()
 }
 
+// Returns the cells that flip in at least one way of playing the game out.
+pub fn Game.ever_flipped(self) -> u64 {
+  cells = @placements()
+  if cells.is_empty() {
+    return if @passed().placements().is_empty() { 0 } else { @passed().ever_flipped() }
+  }
+
+  var flipped: u64 = 0
+  for cell in cells { flipped |= mask(@flips(cell)) | @placed(cell).ever_flipped() }
+  flipped
+}
+
 pub fn Game.cells_with(self, content: Content) -> u64 {
   mask(List.filled_by(64, cell => cell).filter(cell => @grid[cell] == content))
 }
 
 pub fn mask(cells: [Int]) -> u64 { u64(cells.sum(cell => i128(1) << cell)) }
 
-// Scatters discs, holes and up to `empties` empty cells, whether or not a game could get there.
+// A square, a smaller square, a cross, a diamond, an octagon, a ring and two rooms.
+const outlines: [u64; 7] = [
+  0xffff_ffff_ffff_ffff, 0x007e_7e7e_7e7e_7e00, 0x3c3c_ffff_ffff_3c3c, 0x183c_7eff_ff7e_3c18,
+  0x3c7e_ffff_ffff_7e3c, 0xffff_c3c3_c3c3_ffff, 0xffff_ff18_ffff_ffff,
+]
+
+// Scatters discs, holes and `empties` empty cells, whether or not a game could get there. There are
+// fewer empty cells only if the board has no room for them.
 pub fn scattered(seed: u64, empties: Int) -> Game {
-  var rng = random.new(seed), game = Game { grid: [Content.hole; 64] }
-  holes_in_100 = rng.below(6) * rng.below(10)
+  var rng = random.new(seed), game = Game { grid: [Content.hole; 64] }, cells = List<Int>()
+  outline = outlines[rng.below(outlines.size)]
+  holes_in_100 = rng.below(5) * rng.below(10)
   own_in_100 = 10 + rng.below(80)
-  for edit content in game.grid {
-    if rng.below(100) < holes_in_100 { continue }
-    content = if rng.below(100) < own_in_100 { :own } else { :enemy }
+  for cell in 0..64 {
+    if (outline >> cell) & 1 == 0 or rng.below(100) < holes_in_100 { continue }
+    game.grid[cell] = if rng.below(100) < own_in_100 { :own } else { :enemy }
+    cells.push(cell)
   }
 
-  for _ in 0..empties { game.grid[rng.below(64)] = :empty }
+  rng.shuffle(edit cells)
+  for cell in cells.first_items(empties) { game.grid[cell] = :empty }
   game
 }
