@@ -9,6 +9,8 @@ pub type Cells = u64
 // Rows, columns, rising diagonals and falling diagonals, in that order.
 pub type Axis = Int where 0 <= it < 4
 
+pub const vertical: Axis = 1
+
 type Step = Int where 1 <= it <= 9
 
 const everywhere: Cells = 0xffff_ffff_ffff_ffff
@@ -32,6 +34,11 @@ pub inline fn forward(cells: Cells, axis: Axis) -> Cells {
 
 pub inline fn backward(cells: Cells, axis: Axis) -> Cells {
   (cells >> steps[axis]) & backward_masks[axis]
+}
+
+// Returns the cells of the board that have a hole or an edge on at least one side, along the axis.
+pub fn walled(board: Cells, axis: Axis) -> Cells {
+  board & ~(forward(board, axis) & backward(board, axis))
 }
 
 // Returns the cells of `through` that can be reached by going forward from a cell in `from` without

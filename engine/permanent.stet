@@ -3,20 +3,17 @@
 // A disc only flips along one of the four axes, so it's permanent if it's safe along each. It's
 // safe along an axis if it's next to a hole or an edge, if its stretch of the line has no empty
 // cell, or if it's next to a permanent disc of its own side, which would have to flip with it.
-import ./grid { Axis, Cells, backward, forward, run_backward, run_forward }
+// The line table gives the first permanent discs, and the rest spread from those.
+import ./grid { Cells, backward, forward, run_backward, run_forward }
+import ./rails { Rail }
 
 // What depends on the board's shape alone, so that a search works it out once.
-pub type Shape { pub readonly board: Cells, walled: [Cells; 4] }
+pub type Shape { pub readonly board: Cells, walled: [Cells; 4], rails: List<Rail> }
 
 pub fn Shape.new(board: Cells) -> Shape {
   var walled = [u64(0); 4]
-  for axis in 0..4 { walled[axis] = walled_along(board, axis) }
-  Shape { board, walled }
-}
-
-// Returns the cells that have a hole or an edge on at least one side, along the axis.
-fn walled_along(board: Cells, axis: Axis) -> Cells {
-  board & ~(forward(board, axis) & backward(board, axis))
+  for axis in 0..4 { walled[axis] = grid.walled(board, axis) }
+  Shape { board, walled, rails: rails.find(board) }
 }
 
 // Returns permanent discs of `own`. It makes no difference whose turn it is.
@@ -30,6 +27,7 @@ pub inline fn Shape.permanent(self, own: Cells, enemy: Cells) -> Cells {
   }
 
   var found: Cells = 0
+  for rail in @rails { found |= rail.permanent(own, enemy) & own }
   loop {
     var supported = own
     for axis in 0..4 {

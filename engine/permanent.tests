@@ -21,6 +21,17 @@ test "a disc whose four lines are full is permanent" {
   expect_marks("o.O.o\n.OOO.\nOOxOO\n.OOO.\no.O.o")
 }
 
+test "the line table finds discs that have no permanent neighbor" {
+  expect_marks(".XoX.\n.....\n.....")
+  expect_marks(".#...\n.#X..\n.#o..\n.#X..\n.#...")
+  expect_marks("####.\n###X.\n##o..\n#X...\n.....")
+  expect_marks(".####\n.X###\n..o##\n...X#\n.....")
+}
+
+test "the line table isn't used where a disc can be flipped across the line" {
+  expect_marks("###.#\n.XOX.\n###o#")
+}
+
 test "a line doesn't go on around an edge" { expect_marks(".......x\nX.......\n........") }
 
 test "no way of playing an ending flips a permanent disc" (seed: u64, empties: u8) {
