@@ -5,6 +5,7 @@ pub module
 import ./engine/drawing
 import ./engine/grid
 import ./engine/position
+import ./engine/solver
 
 // The cell in a given row and column is number 8 * row + column, counting from 0 at the top left.
 pub type Cell = grid.Cell
@@ -15,6 +16,8 @@ pub type Cells = grid.Cells
 pub type Side = position.Side
 pub type Move = position.Move
 pub type Position = position.Position
+pub type Solution = solver.Solution
+pub type ScoredMove = solver.ScoredMove
 
 pub type DrawingError = drawing.DrawingError
 pub type SetupError = position.SetupError
@@ -32,3 +35,9 @@ pub fn list(cells: Cells) -> List<Cell> { grid.list(cells) }
 
 // Names a cell by its column and row, from a1 at the top left to h8 at the bottom right.
 pub fn name(cell: Cell) -> Text { grid.name(cell) }
+
+// Finds the exact final margin of the player to move, and a line of perfect play that reaches it.
+pub fn solve(start: Position) -> Solution { solver.solve(start) }
+
+// Finds the exact final margin of every legal move, and lists the best first.
+pub fn score_moves(start: Position) -> List<ScoredMove> { solver.score_moves(start) }

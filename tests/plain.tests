@@ -59,6 +59,23 @@ pub fn Game.ever_flipped(self) -> u64 {
   flipped
 }
 
+// Returns the margin of perfect play, by textbook alpha-beta. It's exact if it's between the
+// limits.
+pub fn Game.margin(self, floor: Int = -65, ceiling: Int = 65) -> Int {
+  cells = @placements()
+  if cells.is_empty() {
+    if not @passed().placements().is_empty() { return -@passed().margin(-ceiling, -floor) }
+    return @grid.count(content => content == :own) - @grid.count(content => content == :enemy)
+  }
+
+  var best = floor
+  for cell in cells {
+    if best < ceiling { best = max(best, -@placed(cell).margin(-ceiling, -best)) }
+  }
+
+  best
+}
+
 pub fn Game.cells_with(self, content: Content) -> u64 {
   mask(List.filled_by(64, cell => cell).filter(cell => @grid[cell] == content))
 }

@@ -1,0 +1,58 @@
+// Solves endings, and reports what the search found as moves and margins.
+import ./grid { Cells }
+import ./position { Move, Position }
+import ./search { Search }
+
+pub data Solution {
+  // The discs of the player to move, minus the opponent's, after perfect play by both.
+  margin: Int,
+
+  // Perfect play to the end of the game, with its passes. It's empty if the game is over.
+  moves: List<Move>,
+
+  // Discs of both sides that are already permanent, before any of those moves.
+  permanent: Cells,
+
+  positions_searched: Int,
+}
+
+// The margin is that of the player who makes the move, after perfect play from there on.
+pub data ScoredMove { move: Move, margin: Int }
+
+pub fn solve(start: Position) -> Solution {
+  var search = Search.new(start.board), position = start, moves = List<Move>()
+  margin = margin_of(edit search, start)
+  while not position.is_over() {
+    move =
+      best_move(edit search, position, if position.turn == start.turn { margin } else { -margin })
+    moves.push(move)
+    position = played(position, move)
+  }
+
+  Solution { margin, moves, permanent: start.permanent(), positions_searched: search.positions }
+}
+
+// Moves with equal margins stay in the order of their cells.
+pub fn score_moves(position: Position) -> List<ScoredMove> {
+  var search = Search.new(position.board), scored = List<ScoredMove>()
+  for move in position.moves() {
+    scored.push(ScoredMove { move, margin: -margin_of(edit search, played(position, move)) })
+  }
+
+  scored.sorted_by(entry => -entry.margin)
+}
+
+fn margin_of(edit search: Search, position: Position) -> Int {
+  search.margin(position.discs(position.turn), position.discs(position.turn.other()))
+}
+
+fn best_move(edit search: Search, position: Position, margin: Int) -> Move {
+  if position.placements(position.turn) == 0 { return :pass }
+  :place(
+    search.best_cell(position.discs(position.turn), position.discs(position.turn.other()), margin)
+  )
+}
+
+fn played(position: Position, move: Move) -> Position {
+  position.after(move) catch _ { panic("the solver only makes legal moves") }
+}

@@ -1,0 +1,66 @@
+import ../tests/plain { scattered }
+import ../tests/samples { position_of }
+import ./drawing
+import ./position { Side }
+
+fn expect_line_reaches_margin(start: Position, solution: Solution) {
+  var position = start
+  for move in solution.moves { position = position.after(move) }
+  expect position.is_over() and position.margin(start.turn) == solution.margin
+}
+
+test "White wins Othello on 4 by 4 by the published 11 discs to 3" {
+  start = drawing.parse("....\n.OX.\n.XO.\n....", :black)
+  solution = solve(start)
+  expect solution.margin == -8
+  expect_line_reaches_margin(start, solution)
+}
+
+test "a game that's over has its margin and no moves" {
+  over = drawing.parse("XX#.O", :white)
+  solution = solve(over)
+  expect solution.margin == -1 and solution.moves.is_empty() and solution.permanent == 0b10011
+  expect score_moves(over).is_empty()
+}
+
+test "a forced pass is one of the moves" {
+  stuck = drawing.parse("XO..", :white)
+  expect solve(stuck).moves == [:pass, :place(2)]
+  expect score_moves(stuck) == [ScoredMove { move: :pass, margin: -3 }]
+}
+
+test "a wipeout of the whole grid is scored" {
+  rest = "\nXXXXXXXX".repeat(7)
+  expect solve(drawing.parse(".OXXXXXX{rest}", :black)).margin == 64
+  expect solve(drawing.parse(".OXXXXXX{rest}", :white)).margin == -64
+}
+
+test "the margin is the plain one, and every move of the line keeps it" (
+  seed: u64,
+  empties: u8,
+  turn: Side,
+) {
+  var game = scattered(seed, empties % 11)
+  start = position_of(game, turn)
+  solution = solve(start)
+  expect solution.margin == game.margin() and solution.permanent == start.permanent()
+  expect_line_reaches_margin(start, solution)
+
+  var margin = solution.margin
+  for move in solution.moves {
+    game = if move is :place(cell) { game.placed(cell) } else { game.passed() }
+    margin = -margin
+    expect game.margin() == margin
+  }
+}
+
+test "each move gets its plain margin, and the best is first" (seed: u64, empties: u8) {
+  game = scattered(seed, empties % 10)
+  position = position_of(game, :black)
+  expected = position.moves().map(move => {
+    next = if move is :place(cell) { game.placed(cell) } else { game.passed() }
+    ScoredMove { move, margin: -next.margin() }
+  })
+
+  expect score_moves(position) == expected.sorted_by(entry => -entry.margin)
+}
