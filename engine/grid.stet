@@ -86,3 +86,9 @@ pub fn list(cells: Cells) -> List<Cell> {
 
 // Names a cell by its column and row, from a1 at the top left to h8 at the bottom right.
 pub fn name(cell: Cell) -> Text { "{Char(u8('a') + u8(cell % 8))}{cell / 8 + 1}" }
+
+// Adds the eight neighbors of each cell.
+pub inline fn spread(cells: Cells) -> Cells {
+  wide = cells | ((cells <<% 1) & not_left) | ((cells >> 1) & not_right)
+  wide | (wide <<% 8) | (wide >> 8)
+}

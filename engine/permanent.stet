@@ -8,12 +8,21 @@ import ./grid { Cells, backward, forward, run_backward, run_forward }
 import ./rails { Rail }
 
 // What depends on the board's shape alone, so that a search works it out once.
-pub type Shape { pub readonly board: Cells, walled: [Cells; 4], rails: List<Rail> }
+pub type Shape {
+  pub readonly board: Cells,
+
+  // A disc on one of these is permanent at once.
+  pub readonly corners: Cells,
+
+  walled: [Cells; 4],
+  rails: List<Rail>,
+}
 
 pub fn Shape.new(board: Cells) -> Shape {
   var walled = [u64(0); 4]
   for axis in 0..4 { walled[axis] = grid.walled(board, axis) }
-  Shape { board, walled, rails: rails.find(board) }
+  corners = walled[0] & walled[1] & walled[2] & walled[3]
+  Shape { board, corners, walled, rails: rails.find(board) }
 }
 
 // Returns permanent discs of `own`. It makes no difference whose turn it is.
