@@ -5,6 +5,7 @@ pub module
 import ./engine/drawing
 import ./engine/grid
 import ./engine/position
+import ./engine/search
 import ./engine/solver
 
 // The cell in a given row and column is number 8 * row + column, counting from 0 at the top left.
@@ -16,6 +17,7 @@ pub type Cells = grid.Cells
 pub type Side = position.Side
 pub type Move = position.Move
 pub type Position = position.Position
+pub type Options = search.Options
 pub type Solution = solver.Solution
 pub type ScoredMove = solver.ScoredMove
 
@@ -37,7 +39,11 @@ pub fn list(cells: Cells) -> List<Cell> { grid.list(cells) }
 pub fn name(cell: Cell) -> Text { grid.name(cell) }
 
 // Finds the exact final margin of the player to move, and a line of perfect play that reaches it.
-pub fn solve(start: Position) -> Solution { solver.solve(start) }
+pub fn solve(start: Position, options: Options = Options {}) -> Solution {
+  solver.solve(start, options)
+}
 
 // Finds the exact final margin of every legal move, and lists the best first.
-pub fn score_moves(start: Position) -> List<ScoredMove> { solver.score_moves(start) }
+pub fn score_moves(start: Position, options: Options = Options {}) -> List<ScoredMove> {
+  solver.score_moves(start, options)
+}

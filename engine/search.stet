@@ -5,6 +5,7 @@
 // and any other is one that `own` can't beat.
 import ./flips { flips, placements }
 import ./grid { Cell, Cells, first, only }
+import ./memo { Known, Memo }
 import ./ordering { Candidates }
 import ./permanent { Shape }
 import ./regions
@@ -15,9 +16,22 @@ const no_margin = -65
 // With this few empty cells, weighing the moves costs more than it saves.
 const few_cells = 6
 
-pub type Search { shape: Shape, pub readonly positions: Int }
+pub type Search { shape: Shape, memo: Memo, pub readonly positions: Int }
 
-pub fn Search.new(board: Cells) -> Search { Search { shape: Shape.new(board), positions: 0 } }
+pub data Options {
+  // The most memory to use for remembering positions. Small endings take less, and 0 takes one
+  // bucket.
+  memory_bytes: Size = 64 << 20,
+}
+
+pub fn Search.new(board: Cells, empty_count: Int, options: Options) -> Search {
+  require 0 <= empty_count <= 64
+
+  // Trees more than double with each empty cell, so this many buckets is seldom too many.
+  useful = 1 << min(max(empty_count - 3, 0), 48)
+  bucket_count = max(min(useful, options.memory_bytes / memo.bucket_bytes), 1)
+  Search { shape: Shape.new(board), memo: Memo.new(bucket_count), positions: 0 }
+}
 
 // Returns the margin of perfect play, by moving the bar until the two bounds meet.
 pub fn Search.margin(edit self, own: Cells, enemy: Cells) -> Int {
@@ -32,12 +46,10 @@ pub fn Search.margin(edit self, own: Cells, enemy: Cells) -> Int {
 
 // Returns a placement that reaches the margin of perfect play. `own` has to have a placement.
 pub fn Search.best_cell(edit self, own: Cells, enemy: Cells, margin: Int) -> Cell {
-  var candidates = Candidates.new(@shape, own, enemy, placements(own, enemy, @empty(own, enemy)))
-  while candidates.next() is some(cell) {
-    if @probe_move(own, enemy, cell, margin - 1) >= margin { return cell }
-  }
-
-  panic("some move reaches the margin of perfect play")
+  cells = placements(own, enemy, @empty(own, enemy))
+  (bound, cell) = @probe_moves(own, enemy, cells, @memo.get(own, enemy).cell, margin - 1)
+  if bound != margin { panic("the best move reaches the margin of perfect play") }
+  cell
 }
 
 inline fn Search.empty(self, own: Cells, enemy: Cells) -> Cells { @shape.board & ~(own | enemy) }
@@ -52,18 +64,51 @@ simd fn Search.probe(edit self, own: Cells, enemy: Cells, bar: Int) -> Int {
   if empty.count_ones() <= few_cells { return @probe_few(own, enemy, bar) }
 
   @positions += 1
+  @memo.prefetch(own, enemy)
   cells = placements(own, enemy, empty)
   if cells == 0 {
     if placements(enemy, own, empty) == 0 { return final_margin(own, enemy) }
     return -@probe(enemy, own, -bar - 1)
   }
 
-  var candidates = Candidates.new(@shape, own, enemy, cells), best = no_margin
-  while best <= bar and candidates.next() is some(cell) {
-    best = max(best, @probe_move(own, enemy, cell, bar))
+  known = @memo.get(own, enemy)
+  if known.low > bar { return known.low }
+  if known.high <= bar { return known.high }
+
+  (bound, cell) = @probe_moves(own, enemy, cells, known.cell, bar)
+  learned = if bound > bar {
+    Known { ..known, low: i8(bound), cell: u8(cell) }
+  } else {
+    Known { ..known, high: i8(bound) }
   }
 
-  best
+  @memo.put(own, enemy, learned)
+  bound
+}
+
+// Tries the cells until one beats the bar, and returns the best bound with the cell that gave it.
+inline fn Search.probe_moves(
+  edit self,
+  own: Cells,
+  enemy: Cells,
+  cells: Cells,
+  favorite: u8?,
+  bar: Int,
+) -> (Int, Cell) {
+  var best = no_margin, best_cell = first(cells), others = cells
+  if favorite is some(cell) {
+    (best, best_cell) = (@probe_move(own, enemy, cell, bar), cell)
+    if best > bar { return (best, best_cell) }
+    others ^= only(cell)
+  }
+
+  var candidates = Candidates.new(@shape, own, enemy, others)
+  while best <= bar and candidates.next() is some(cell) {
+    bound = @probe_move(own, enemy, cell, bar)
+    if bound > best { (best, best_cell) = (bound, cell) }
+  }
+
+  (best, best_cell)
 }
 
 // Near the end, the only order is that odd regions go first.

@@ -1,7 +1,7 @@
 // Solves endings, and reports what the search found as moves and margins.
 import ./grid { Cells }
 import ./position { Move, Position }
-import ./search { Search }
+import ./search { Options, Search }
 
 pub data Solution {
   // The discs of the player to move, minus the opponent's, after perfect play by both.
@@ -19,8 +19,8 @@ pub data Solution {
 // The margin is that of the player who makes the move, after perfect play from there on.
 pub data ScoredMove { move: Move, margin: Int }
 
-pub fn solve(start: Position) -> Solution {
-  var search = Search.new(start.board), position = start, moves = List<Move>()
+pub fn solve(start: Position, options: Options = Options {}) -> Solution {
+  var search = search_for(start, options), position = start, moves = List<Move>()
   margin = margin_of(edit search, start)
   while not position.is_over() {
     move =
@@ -33,13 +33,17 @@ pub fn solve(start: Position) -> Solution {
 }
 
 // Moves with equal margins stay in the order of their cells.
-pub fn score_moves(position: Position) -> List<ScoredMove> {
-  var search = Search.new(position.board), scored = List<ScoredMove>()
+pub fn score_moves(position: Position, options: Options = Options {}) -> List<ScoredMove> {
+  var search = search_for(position, options), scored = List<ScoredMove>()
   for move in position.moves() {
     scored.push(ScoredMove { move, margin: -margin_of(edit search, played(position, move)) })
   }
 
   scored.sorted_by(entry => -entry.margin)
+}
+
+fn search_for(position: Position, options: Options) -> Search {
+  Search.new(position.board, position.empty().count_ones(), options)
 }
 
 fn margin_of(edit search: Search, position: Position) -> Int {

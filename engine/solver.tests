@@ -64,3 +64,10 @@ test "each move gets its plain margin, and the best is first" (seed: u64, emptie
 
   expect score_moves(position) == expected.sorted_by(entry => -entry.margin)
 }
+
+test "too little memory doesn't change a margin" (seed: u64, empties: u8, memory_bytes: u8) {
+  start = position_of(scattered(seed, 7 + empties % 6), :black)
+  solution = solve(start, Options { memory_bytes })
+  expect solution.margin == solve(start).margin
+  expect_line_reaches_margin(start, solution)
+}
