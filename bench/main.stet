@@ -2,7 +2,7 @@
 //
 // Plays seeded random games on several boards until that many cells are empty, and times solving
 // them.
-import discs { Position }
+import discs { Options, Position }
 import io
 import random
 
@@ -24,7 +24,8 @@ fn main() -> u8 {
     var rng = random.new(1)
     opening = discs.parse(drawing, :black)
     endings = List.filled_by(games_per_board, _ => random_ending(opening, empties, edit rng))
-    report(name, endings)
+    report(name, endings, Options {})
+    report(" unpruned", endings, Options { prune_with_permanent: false })
   }
 
   0
@@ -43,14 +44,14 @@ fn random_ending(opening: Position, empties: Int, edit rng: random.Rng) -> Posit
   position
 }
 
-fn report(name: Str, endings: [Position]) {
+fn report(name: Str, endings: [Position], options: Options) {
   start = Clock.monotonic()
-  solutions = endings.map(ending => discs.solve(ending))
+  solutions = endings.map(ending => discs.solve(ending, options))
   seconds = (Clock.monotonic() - start).float_seconds()
 
   positions = solutions.sum(solution => solution.positions_searched)
   Console.print(
-    "{name.pad_end(8)} {positions.with_commas().pad_start(13)} positions in {seconds.to_fixed(3)} s, "
+    "{name.pad_end(9)} {positions.with_commas().pad_start(13)} positions in {seconds.to_fixed(3)} s, "
       + "{(F64(positions) / seconds / 1e6).to_fixed(1)} million a second, "
       + "margins {solutions.map(solution => solution.margin)}"
   )

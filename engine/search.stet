@@ -16,12 +16,23 @@ const no_margin = -65
 // With this few empty cells, weighing the moves costs more than it saves.
 const few_cells = 6
 
-pub type Search { shape: Shape, memo: Memo, pub readonly positions: Int }
+pub type Search {
+  shape: Shape,
+  memo: Memo,
+  options: Options,
+  pub readonly positions: Int = 0,
+
+  // How many positions were settled by permanent discs alone.
+  pub readonly cutoffs: Int = 0,
+}
 
 pub data Options {
   // The most memory to use for remembering positions. Small endings take less, and 0 takes one
   // bucket.
   memory_bytes: Size = 64 << 20,
+
+  // Turning this off changes how long a search takes, and never its margin.
+  prune_with_permanent: Bool = true,
 }
 
 pub fn Search.new(board: Cells, empty_count: Int, options: Options) -> Search {
@@ -30,7 +41,7 @@ pub fn Search.new(board: Cells, empty_count: Int, options: Options) -> Search {
   // Trees more than double with each empty cell, so this many buckets is seldom too many.
   useful = 1 << min(max(empty_count - 3, 0), 48)
   bucket_count = max(min(useful, options.memory_bytes / memo.bucket_bytes), 1)
-  Search { shape: Shape.new(board), memo: Memo.new(bucket_count), positions: 0 }
+  Search { shape: Shape.new(board), memo: Memo.new(bucket_count), options }
 }
 
 // Returns the margin of perfect play, by moving the bar until the two bounds meet.
@@ -65,6 +76,8 @@ simd fn Search.probe(edit self, own: Cells, enemy: Cells, bar: Int) -> Int {
 
   @positions += 1
   @memo.prefetch(own, enemy)
+  if @cutoff(own, enemy, bar) is some(ceiling) { return ceiling }
+
   cells = placements(own, enemy, empty)
   if cells == 0 {
     if placements(enemy, own, empty) == 0 { return final_margin(own, enemy) }
@@ -114,6 +127,8 @@ inline fn Search.probe_moves(
 // Near the end, the only order is that odd regions go first.
 simd fn Search.probe_few(edit self, own: Cells, enemy: Cells, bar: Int) -> Int {
   @positions += 1
+  if @cutoff(own, enemy, bar) is some(ceiling) { return ceiling }
+
   empty = @empty(own, enemy)
   var cells = placements(own, enemy, empty), best = no_margin
   if cells == 0 {
@@ -130,6 +145,21 @@ simd fn Search.probe_few(edit self, own: Cells, enemy: Cells, bar: Int) -> Int {
   }
 
   best
+}
+
+// Returns a bound that's no higher than the bar, if the enemy's permanent discs give one.
+inline fn Search.cutoff(edit self, own: Cells, enemy: Cells, bar: Int) -> Int? {
+  // It's only worth finding them if all of the enemy's discs would be enough.
+  if not @options.prune_with_permanent or margin_ceiling(@shape.board, enemy) > bar { return none }
+  ceiling = margin_ceiling(@shape.board, @shape.permanent(enemy, own))
+  if ceiling > bar { return none }
+  @cutoffs += 1
+  ceiling
+}
+
+// The best that a side can do, if the enemy keeps these discs, is to take every other cell.
+inline fn margin_ceiling(board: Cells, kept: Cells) -> Int {
+  board.count_ones() - 2 * kept.count_ones()
 }
 
 inline fn final_margin(own: Cells, enemy: Cells) -> Int { own.count_ones() - enemy.count_ones() }

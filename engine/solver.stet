@@ -14,6 +14,9 @@ pub data Solution {
   permanent: Cells,
 
   positions_searched: Int,
+
+  // How many of those positions were settled by permanent discs alone.
+  permanent_cutoffs: Int,
 }
 
 // The margin is that of the player who makes the move, after perfect play from there on.
@@ -29,7 +32,13 @@ pub fn solve(start: Position, options: Options = Options {}) -> Solution {
     position = played(position, move)
   }
 
-  Solution { margin, moves, permanent: start.permanent(), positions_searched: search.positions }
+  Solution {
+    margin,
+    moves,
+    permanent: start.permanent(),
+    positions_searched: search.positions,
+    permanent_cutoffs: search.cutoffs,
+  }
 }
 
 // Moves with equal margins stay in the order of their cells.

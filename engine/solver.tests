@@ -71,3 +71,24 @@ test "too little memory doesn't change a margin" (seed: u64, empties: u8, memory
   expect solution.margin == solve(start).margin
   expect_line_reaches_margin(start, solution)
 }
+
+const unpruned = Options { prune_with_permanent: false }
+
+test "pruning with permanent discs doesn't change a margin" (seed: u64, empties: u8) {
+  start = position_of(scattered(seed, empties % 13), :black)
+  expect solve(start).margin == solve(start, unpruned).margin
+  expect score_moves(start) == score_moves(start, unpruned)
+}
+
+test "pruning with permanent discs saves work" {
+  var with_it = 0, without = 0
+  for seed in 0..20 {
+    start = position_of(scattered(u64(seed), 10), :black)
+    with_it += solve(start).positions_searched
+    solution = solve(start, unpruned)
+    without += solution.positions_searched
+    expect solution.permanent_cutoffs == 0
+  }
+
+  expect with_it < without
+}
