@@ -126,10 +126,12 @@ inline fn Search.probe_moves(
 
 // Near the end, the only order is that odd regions go first.
 simd fn Search.probe_few(edit self, own: Cells, enemy: Cells, bar: Int) -> Int {
+  empty = @empty(own, enemy)
+  if empty.count_ones() == 2 { return @probe_two(own, enemy, empty, bar) }
+
   @positions += 1
   if @cutoff(own, enemy, bar) is some(ceiling) { return ceiling }
 
-  empty = @empty(own, enemy)
   var cells = placements(own, enemy, empty), best = no_margin
   if cells == 0 {
     if placements(enemy, own, empty) == 0 { return final_margin(own, enemy) }
@@ -145,6 +147,46 @@ simd fn Search.probe_few(edit self, own: Cells, enemy: Cells, bar: Int) -> Int {
   }
 
   best
+}
+
+// With two empty cells, it's quicker to try both than to find out which are legal.
+inline fn Search.probe_two(edit self, own: Cells, enemy: Cells, empty: Cells, bar: Int) -> Int {
+  @positions += 1
+  (a, b) = (first(empty), first(empty & (empty - 1)))
+  if @place_either(own, enemy, a, b, bar) is some(bound) { return bound }
+  if @place_either(enemy, own, a, b, -bar - 1) is some(bound) { return -bound }
+  final_margin(own, enemy)
+}
+
+// Returns none if `own` can't place a disc on either cell.
+inline fn Search.place_either(
+  edit self,
+  own: Cells,
+  enemy: Cells,
+  a: Cell,
+  b: Cell,
+  bar: Int,
+) -> Int? {
+  (flipped_a, flipped_b) = (flips(own, enemy, a), flips(own, enemy, b))
+  if flipped_a | flipped_b == 0 { return none }
+  var best = no_margin
+  if flipped_a != 0 {
+    best = -@last_margin(enemy ^ flipped_a, own | flipped_a | only(a), b)
+  }
+
+  if flipped_b != 0 and best <= bar {
+    best = max(best, -@last_margin(enemy ^ flipped_b, own | flipped_b | only(b), a))
+  }
+
+  best
+}
+
+// Returns the exact margin when the cell is the only empty one.
+inline fn Search.last_margin(edit self, own: Cells, enemy: Cells, cell: Cell) -> Int {
+  @positions += 1
+  (won, lost) = (flips(own, enemy, cell).count_ones(), flips(enemy, own, cell).count_ones())
+  final_margin(own, enemy)
+    + if won > 0 { 2 * won + 1 } else if lost > 0 { -2 * lost - 1 } else { 0 }
 }
 
 // Returns a bound that's no higher than the bar, if the enemy's permanent discs give one.
