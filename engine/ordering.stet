@@ -1,15 +1,18 @@
 // Guesses which moves will cut a search short. A bad guess costs time, and never changes an answer.
-import ./flips { flips, placements }
-import ./grid { Cell, Cells, first, has, only, spread }
+import ./flips { flips }
+import ./grid { Cell, Cells, first, has, only }
+import ./lookahead
 import ./permanent { Shape }
 import ./regions
 
-// Each candidate is its promise, shifted left by 6, plus its cell, so the largest is the one to
+// Each candidate is 64 times its promise, plus its cell, so the largest is the one to
 // try.
-pub type Candidates { packed: [u16; 64], size: Int } where 0 <= size <= 64
+pub type Candidates { packed: [i32; 64], size: Int } where 0 <= size <= 64
 
-// The costs below can't add up to this much.
-const base_promise = 768
+// With this many empty cells, looking ahead saves more than it costs. It goes a move deeper for
+// every three more, up to a depth that still takes only a moment.
+const many_cells = 12
+const deepest_look = 4
 
 // Prefers moves that leave the enemy few replies, since those lead to small trees as well as to
 // wins.
@@ -21,14 +24,16 @@ pub inline fn Candidates.new(shape: Shape, own: Cells, enemy: Cells, cells: Cell
     cell = first(remaining)
     remaining &= remaining - 1
     flipped = flips(own, enemy, cell)
-    (next_own, next_empty) = (own | flipped | only(cell), empty ^ only(cell))
-    replies = placements(enemy ^ flipped, next_own, next_empty)
+    (next_own, next_enemy) = (own | flipped | only(cell), enemy ^ flipped)
 
-    var promise = base_promise
-    promise -= 4 * (replies.count_ones() + (replies & shape.corners).count_ones())
-    promise -= (spread(next_own) & next_empty).count_ones()
-    promise += 4 * Int(has(shape.corners, cell)) + 2 * Int(has(odd, cell))
-    candidates.packed[candidates.size] = u16(64 * promise + cell)
+    var promise = 4 * Int(has(shape.corners, cell)) + 2 * Int(has(odd, cell))
+    promise -= lookahead.freedom(shape, next_enemy, next_own)
+    if empty.count_ones() >= many_cells {
+      depth = min((empty.count_ones() - many_cells) / 3, deepest_look)
+      promise = 2 * promise - lookahead.score(shape, next_enemy, next_own, depth)
+    }
+
+    candidates.packed[candidates.size] = i32(64 * promise + cell)
     candidates.size += 1
   }
 
@@ -45,5 +50,5 @@ pub inline fn Candidates.next(edit self) -> Cell? {
     (best, @packed[at]) = (max(best, @packed[at]), min(best, @packed[at]))
   }
 
-  Int(best % 64)
+  Int(best & 63)
 }

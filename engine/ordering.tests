@@ -1,5 +1,6 @@
 import ../tests/plain { scattered }
 import ./drawing
+import ./flips { placements }
 
 fn in_order(board: Cells, own: Cells, enemy: Cells) -> List<Int> {
   cells = placements(own, enemy, board & ~(own | enemy))
