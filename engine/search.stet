@@ -16,6 +16,9 @@ const no_margin = -65
 // With this few empty cells, weighing the moves costs more than it saves.
 const few_cells = 6
 
+// With this many, it pays to look up where every move leads before searching any.
+const recall_cells = 9
+
 pub type Search {
   shape: Shape,
   memo: Memo,
@@ -87,6 +90,9 @@ simd fn Search.probe(edit self, own: Cells, enemy: Cells, bar: Int) -> Int {
   known = @memo.get(own, enemy)
   if known.low > bar { return known.low }
   if known.high <= bar { return known.high }
+  if empty.count_ones() >= recall_cells and @recall_move(own, enemy, cells, bar) is some(bound) {
+    return bound
+  }
 
   (bound, cell) = @probe_moves(own, enemy, cells, known.cell, bar)
   learned = if bound > bar {
@@ -97,6 +103,20 @@ simd fn Search.probe(edit self, own: Cells, enemy: Cells, bar: Int) -> Int {
 
   @memo.put(own, enemy, learned)
   bound
+}
+
+// Returns a bound above the bar, if a move leads to a position that's already known to give one.
+inline fn Search.recall_move(self, own: Cells, enemy: Cells, cells: Cells, bar: Int) -> Int? {
+  var remaining = cells
+  while remaining != 0 {
+    cell = first(remaining)
+    remaining &= remaining - 1
+    flipped = flips(own, enemy, cell)
+    bound = -Int(@memo.get(enemy ^ flipped, own | flipped | only(cell)).high)
+    if bound > bar { return bound }
+  }
+
+  none
 }
 
 // Tries the cells until one beats the bar, and returns the best bound with the cell that gave it.
