@@ -24,6 +24,7 @@ pub type ScoredMove = solver.ScoredMove
 pub type DrawingError = drawing.DrawingError
 pub type SetupError = position.SetupError
 pub type IllegalMove = position.IllegalMove
+pub type TooManyPositions = search.TooManyPositions
 
 // Reads a position with a line for each row: X is black, O is white, a period is an empty cell and
 // # is a hole.
@@ -39,11 +40,12 @@ pub fn list(cells: Cells) -> List<Cell> { grid.list(cells) }
 pub fn name(cell: Cell) -> Text { grid.name(cell) }
 
 // Finds the exact final margin of the player to move, and a line of perfect play that reaches it.
-pub fn solve(start: Position, options: Options = Options {}) -> Solution {
+pub fn solve(start: Position, options: Options = Options {}) -> Solution fails TooManyPositions {
   solver.solve(start, options)
 }
 
 // Finds the exact final margin of every legal move, and lists the best first.
-pub fn score_moves(start: Position, options: Options = Options {}) -> List<ScoredMove> {
+pub fn score_moves(start: Position, options: Options = Options {}) -> List<ScoredMove>
+    fails TooManyPositions {
   solver.score_moves(start, options)
 }

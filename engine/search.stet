@@ -36,6 +36,18 @@ pub data Options {
 
   // Turning this off changes how long a search takes, and never its margin.
   prune_with_permanent: Bool = true,
+
+  // Gives up soon after searching this many positions. The work grows about 2.5 times with each
+  // empty cell, so without a limit a search of an opening would never end.
+  max_positions: Int? = none,
+}
+
+pub data TooManyPositions { max_positions: Int }
+
+TooManyPositions is Shown {
+  fn text(self) -> Text {
+    "the ending wasn't solved within max_positions, which is {@max_positions}"
+  }
 }
 
 pub fn Search.new(board: Cells, empty_count: Int, options: Options) -> Search {
@@ -76,6 +88,10 @@ inline fn Search.probe_move(edit self, own: Cells, enemy: Cells, cell: Cell, bar
 simd fn Search.probe(edit self, own: Cells, enemy: Cells, bar: Int) -> Int {
   empty = @empty(own, enemy)
   if empty.count_ones() <= few_cells { return @probe_few(own, enemy, bar) }
+
+  if @options.max_positions is some(max_positions) and @positions >= max_positions {
+    fail TooManyPositions { max_positions }
+  }
 
   @positions += 1
   @memo.prefetch(own, enemy)

@@ -92,3 +92,17 @@ test "pruning with permanent discs saves work" {
 
   expect with_it < without
 }
+
+test "a search of the opening gives up at its limit" {
+  rows = "........\n".repeat(3)
+  opening = drawing.parse("{rows}...OX...\n...XO...\n{rows}", :black)
+  options = Options { max_positions: 1000, memory_bytes: 1 << 16 }
+  expect solve(opening, options) fails search.TooManyPositions { max_positions: 1000 }
+  expect score_moves(opening, options) fails search.TooManyPositions { max_positions: 1000 }
+}
+
+test "a limit that's enough changes nothing" (seed: u64) {
+  start = position_of(scattered(seed, 9), :black)
+  solution = solve(start)
+  expect solve(start, Options { max_positions: solution.positions_searched }) == solution
+}
