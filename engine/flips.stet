@@ -2,9 +2,22 @@
 //
 // A hole holds neither side's disc, so a run stops at one just as it does at an empty cell.
 import ./grid { Cell, Cells, backward, forward, only, run_backward, run_forward }
+import ./rules
 
 // Returns the enemy discs that a disc placed on the cell would turn over.
 pub inline fn flips(own: Cells, enemy: Cells, cell: Cell) -> Cells {
+  claim if own & enemy == 0 and not grid.has(own | enemy, cell) {
+    every other in 0..64 {
+      grid.has(result, other) == rules.is_trapped(own, enemy, cell, other)
+    }
+  } by bits
+
+  claim if own & enemy == 0 and not grid.has(own | enemy, cell) {
+    (result != 0) == rules.traps_any(own, enemy, cell)
+  } by {
+    cases cell
+  }
+
   disc = only(cell)
   var flipped: Cells = 0
   for axis in 0..4 {
@@ -20,6 +33,12 @@ pub inline fn flips(own: Cells, enemy: Cells, cell: Cell) -> Cells {
 
 // Returns the empty cells on which a disc would turn something over.
 pub inline fn placements(own: Cells, enemy: Cells, empty: Cells) -> Cells {
+  claim if own & enemy == 0 {
+    every cell in 0..64 {
+      grid.has(result, cell) == (grid.has(empty, cell) and rules.traps_any(own, enemy, cell))
+    }
+  } by bits
+
   var ends: Cells = 0
   for axis in 0..4 {
     ahead = run_forward(own, enemy, axis)
@@ -28,4 +47,12 @@ pub inline fn placements(own: Cells, enemy: Cells, empty: Cells) -> Cells {
   }
 
   ends & empty
+}
+
+pub proof fn some_placement(own: Cells, enemy: Cells, empty: Cells) {
+  require own & enemy == 0
+  claim (placements(own, enemy, empty) != 0) == rules.can_place(own, enemy, empty)
+
+  spec found = placements(own, enemy, empty)
+  prove (found != 0) == any cell in 0..64 { grid.has(found, cell) } by { grid.nonempty(found) }
 }

@@ -1,0 +1,57 @@
+// The rules of NOTES.md, as laws about the calls that users make. This file is only here for its
+// proofs.
+import ./engine/flips
+import ./engine/grid { Cell, has, only }
+import ./engine/position { Move, Position, Side }
+import ./engine/rules { can_place, is_in_sight, is_trapped, traps_any }
+
+fn try_move(position: Position, move: Move) -> Position? {
+  position.after(move) catch _ { none }
+}
+
+pub proof fn passes_only_when_stuck(position: Position) {
+  spec own = position.discs(position.turn)
+  spec enemy = position.discs(position.turn.other())
+
+  claim (try_move(position, :pass) is not none)
+    == (not can_place(own, enemy, position.empty()) and can_place(enemy, own, position.empty()))
+
+  flips.some_placement(own, enemy, position.empty())
+  flips.some_placement(enemy, own, position.empty())
+}
+
+pub proof fn placing_has_to_trap(position: Position, cell: Cell) {
+  spec own = position.discs(position.turn)
+  spec enemy = position.discs(position.turn.other())
+
+  claim (try_move(position, :place(cell)) is not none)
+    == (has(position.empty(), cell) and traps_any(own, enemy, cell))
+}
+
+pub proof fn placing_flips_what_it_traps(position: Position, placed: Cell, cell: Cell) {
+  spec own = position.discs(position.turn)
+  spec enemy = position.discs(position.turn.other())
+
+  claim if try_move(position, :place(placed)) is some(next) {
+    next.board == position.board
+      and next.turn != position.turn
+      and has(next.discs(position.turn), cell)
+        == (has(own, cell) or cell == placed or is_trapped(own, enemy, placed, cell))
+      and has(next.discs(next.turn), cell)
+        == (has(enemy, cell) and not is_trapped(own, enemy, placed, cell))
+  }
+}
+
+pub proof fn flips_stay_in_sight(position: Position, placed: Cell, cell: Cell) {
+  claim if has(position.flips(placed), cell) { is_in_sight(position.board, placed, cell) }
+
+  if has(position.flips(placed), cell) {
+    rules.trapped_is_in_sight(
+      position.board,
+      position.discs(position.turn),
+      position.discs(position.turn.other()),
+      placed,
+      cell,
+    )
+  }
+}
