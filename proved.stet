@@ -20,6 +20,13 @@ pub proof fn passes_only_when_stuck(position: Position) {
   flips.some_placement(enemy, own, position.empty())
 }
 
+pub proof fn passing_changes_only_the_turn(position: Position) {
+  claim if try_move(position, :pass) is some(next) {
+    (next.board, next.black, next.white) == (position.board, position.black, position.white)
+      and next.turn != position.turn
+  }
+}
+
 pub proof fn placing_has_to_trap(position: Position, cell: Cell) {
   spec own = position.discs(position.turn)
   spec enemy = position.discs(position.turn.other())

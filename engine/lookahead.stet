@@ -12,10 +12,12 @@ pub simd fn score(
   shape: Shape,
   own: Cells,
   enemy: Cells,
-  depth: Int,
+  depth: Size,
   floor: Int = -score_limit,
   ceiling: Int = score_limit,
 ) -> Int {
+  decreases depth
+
   var cells = placements(own, enemy, shape.board & ~(own | enemy)), best = floor
   if depth == 0 or cells == 0 { return rating(shape, own, enemy) - rating(shape, enemy, own) }
 
@@ -23,6 +25,8 @@ pub simd fn score(
     cell = first(cells)
     cells &= cells - 1
     flipped = flips(own, enemy, cell)
+
+    // allow(deep-input): Each call fills a cell.
     best = max(
       best,
       -score(shape, enemy ^ flipped, own | flipped | only(cell), depth - 1, -ceiling, -best),

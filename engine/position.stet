@@ -95,6 +95,11 @@ pub fn Position.moves(self) -> List<Move> {
 
 // Returns the position that a move leads to.
 pub fn Position.after(self, move: Move) -> Position fails IllegalMove {
+  // A permanent disc doesn't flip, and is still marked afterward, so no later move flips it either.
+  tested claim if succeeds {
+    @permanent() & ((@black ^ result.black) | ~result.permanent()) == 0
+  }
+
   if @is_over() { fail :game_over }
   :place(cell) = move else {
     if @placements(@turn) != 0 { fail :must_place }

@@ -100,6 +100,8 @@ simd fn Search.probe(edit self, own: Cells, enemy: Cells, bar: Int) -> Int {
   cells = placements(own, enemy, empty)
   if cells == 0 {
     if placements(enemy, own, empty) == 0 { return final_margin(own, enemy) }
+
+    // allow(may-not-terminate): Each call fills a cell, or passes to a side that can.
     return -@probe(enemy, own, -bar - 1)
   }
 
@@ -171,6 +173,8 @@ simd fn Search.probe_few(edit self, own: Cells, enemy: Cells, bar: Int) -> Int {
   var cells = placements(own, enemy, empty), best = no_margin
   if cells == 0 {
     if placements(enemy, own, empty) == 0 { return final_margin(own, enemy) }
+
+    // allow(may-not-terminate): Each call fills a cell, or passes to a side that can.
     return -@probe_few(enemy, own, -bar - 1)
   }
 
@@ -241,3 +245,9 @@ inline fn margin_ceiling(board: Cells, kept: Cells) -> Int {
 }
 
 inline fn final_margin(own: Cells, enemy: Cells) -> Int { own.count_ones() - enemy.count_ones() }
+
+// No game in which the enemy keeps those discs ends above the ceiling.
+pub proof fn ceiling_holds(board: Cells, kept: Cells, last_own: Cells, last_enemy: Cells) {
+  require last_own & last_enemy == 0, (last_own | last_enemy) & ~board == 0, kept & ~last_enemy == 0
+  claim final_margin(last_own, last_enemy) <= margin_ceiling(board, kept) by bits
+}
