@@ -1,5 +1,5 @@
 import ../tests/plain { scattered }
-import ../tests/samples { position_of }
+import ../tests/samples { game_of, position_of }
 import ./drawing
 import ./position { Side }
 
@@ -105,4 +105,22 @@ test "a limit that's enough changes nothing" (seed: u64) {
   start = position_of(scattered(seed, 9), :black)
   solution = solve(start)
   expect solve(start, Options { max_positions: solution.positions_searched }) == solution
+}
+
+test "a wipeout that's many moves away is scored" {
+  (rows, turn) = (["X.OX.OXX", "XXXXXXXX", "OXXXXXXO", ".XXXXXX."], each(Side.all))
+  start = drawing.parse("{rows.join("\n")}\n{rows.reversed().join("\n")}", turn)
+  solution = solve(start)
+  expect solution.margin == game_of(start).margin() and solution.margin.abs() == 64
+  expect_line_reaches_margin(start, solution)
+}
+
+test "a wipeout can leave a cell empty" {
+  start = drawing.parse(".OXXXXXX\n".repeat(8), :black)
+  expect solve(start).margin == 63 and game_of(start).margin() == 63
+}
+
+test "an ending deep enough for looking ahead has the plain margin" {
+  game = scattered(u64(each(0..6)), 13)
+  expect solve(position_of(game, :black)).margin == game.margin()
 }
