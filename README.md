@@ -1,2 +1,76 @@
 # discs
-A package for sandwich-and-flip games on boards with holes. SPEC.md says what it has to do.
+A Stet package for sandwich-and-flip games, such as Othello, on boards with holes. It finds moves and flips, marks discs that can never flip again, and solves endings exactly, at some 20 million positions a second. A board is any shape that fits in 8 rows and 8 columns.
+
+Add it to your project with `stet add PATH_TO_THIS_FOLDER games/discs`.
+
+```stet
+import games/discs
+
+fn main() {
+  // X is black, O is white, a period is an empty cell and # is a hole.
+  position = discs.parse("XXO.#\nXOOX.\n.O#O.\n#.XO.", :black)
+  Console.print(discs.draw(position, marked: position.permanent()))
+
+  // The limit keeps a position that's far from its end from running for ever.
+  solution = discs.solve(position, discs.Options { max_positions: 50_000_000 })
+  if solution.moves.first() is some(:place(cell)) {
+    Console.print("Play {discs.name(cell)}, for a final margin of {solution.margin}.")
+  }
+}
+```
+
+| Call | What it gives |
+|-|-|
+| `parse(text, turn)`, `Position.new(board, black, white, turn)` | A position, from a drawing or from sets of cells |
+| `position.moves()` | The legal moves, each `:place(cell)` or `:pass` |
+| `position.after(move)` | The next position. It fails, and says why, if the move is illegal. |
+| `position.flips(cell)` | The discs that a move there would turn over |
+| `position.permanent()` | Discs of both sides that no later play can flip. There may be others that it can't show. |
+| `position.is_over()`, `position.margin(side)` | Whether neither side can place a disc, and how many more discs a side has |
+| `solve(position, options)` | The final margin of the player to move, a line of perfect play, and the permanent discs |
+| `score_moves(position, options)` | The final margin of every legal move, best first |
+| `draw(position, marked)`, `list(cells)`, `name(cell)` | A drawing with the marked discs in lower case, the cells of a set, and a name such as d3 |
+
+A cell is the number `8 * row + column`, from 0 at the top left, and a set of cells is a u64 with a bit for each. `Options` has `max_positions` (no limit by default), `memory_bytes` (64 MiB at most by default) and `prune_with_permanent`.
+
+demo/main.stet is a longer example:
+
+    stet build demo/main.stet -o tmp/demo && tmp/demo
+
+## How it works
+| In engine/ | |
+|-|-|
+| grid, flips | Parallel-prefix shifts follow all of a line at once, with the four axes side by side in one vector. |
+| line_table, rails | One table says which discs of any line, holes and all, can never flip along it. It's used on the stretches that holes and edges shelter from the other directions. |
+| permanent | Neighbor masks spread permanence from those discs, from corners and from full lines, until nothing is added. |
+| search, memo | The search drops a position once the enemy's permanent discs show that it can't be good enough. |
+| regions, ordering, lookahead | Near the end, regions with an odd number of empty cells go first. Earlier, they get a bonus, and moves that leave few replies count for more. |
+
+## Speed
+The benchmark solves eight random endings on each of four boards, with and without pruning by permanent discs:
+
+    stet build bench/main.stet -o tmp/bench && tmp/bench 20
+
+These are its figures for 20 empty cells, on one core of a recent x86-64 processor. Each further empty cell takes about 2.5 times as long.
+
+| Board | Positions a second | Time for an ending | Without pruning |
+|-|-:|-:|-:|
+| Square | 26 million | 0.41 s | 0.46 s |
+| Octagon | 25 million | 0.34 s | 0.37 s |
+| Four holes | 17 million | 0.05 s | 0.13 s |
+| Seven holes | 21 million | 0.04 s | 0.09 s |
+
+## What's proved
+These hold on every board and position (proved.stet):
+- A disc can be placed exactly when its cell is empty and it traps an enemy line. It then flips the trapped discs, and no others.
+- A flipped disc is in a straight line from the move with no hole between them, so no flip crosses a hole or wraps around an edge.
+- A pass is accepted exactly when the player can't place a disc and the opponent can. It changes only the turn.
+
+It's also proved that a game in which the enemy keeps a set of discs can't end above the bound that pruning takes from that set.
+
+## What's only tested
+The tests compare the package with a plain version that works a cell at a time (tests/plain.tests), on generated boards with holes.
+- **A permanent disc never flips.** This is tried against every way of playing out endings of up to 6 empty cells, and along whole random games. Every entry of the line table is checked.
+- **Margins are exact, and pruning doesn't change them.** They're compared with the plain version's, with pruning off, and with five published Othello endings of 20 to 23 empty cells.
+- **The solver's line reaches its margin.** That each of its moves is legal is checked on every call.
+- The list of legal moves, drawings, and the order in which moves are searched.
