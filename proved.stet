@@ -1,12 +1,23 @@
 // The rules of NOTES.md, as laws about the calls that users make. This file is only here for its
 // proofs.
 import ./engine/flips
-import ./engine/grid { Cell, has, only }
-import ./engine/position { Move, Position, Side }
+import ./engine/grid { Cell, has }
+import ./engine/position { Move, Position }
 import ./engine/rules { can_place, is_in_sight, is_trapped, traps_any }
 
 fn try_move(position: Position, move: Move) -> Position? {
   position.after(move) catch _ { none }
+}
+
+// The laws below use these helpers, and so does the code, so they're tied to the fields here.
+pub proof fn helpers_read_the_fields(position: Position, cell: Cell) {
+  claim position.discs(:black) == position.black and position.discs(:white) == position.white
+  claim position.turn.other() != position.turn
+  claim has(position.board, cell) == rules.holds(position.board, cell / 8, cell % 8)
+  claim has(position.empty(), cell)
+    == (has(position.board, cell)
+      and not has(position.black, cell)
+      and not has(position.white, cell))
 }
 
 pub proof fn passes_only_when_stuck(position: Position) {
