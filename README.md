@@ -68,7 +68,7 @@ These hold on every board and position (proved.stet):
 
 It's also proved that a game in which the enemy keeps a set of discs can't end above the bound that pruning takes from that set.
 
-The proofs are about calls that return. Some indexes and sums, and that a move leaves each cell with at most one disc, are checked at run time.
+Making a move is proved never to panic. In the search, some indexes and sums are checked at run time.
 
 ## What's only tested
 The tests compare the package with a plain version that works a cell at a time (tests/plain.tests), on generated boards with holes.

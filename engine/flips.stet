@@ -6,6 +6,7 @@ import ./rules
 
 // Returns the enemy discs that a disc placed on the cell would turn over.
 pub inline fn flips(own: Cells, enemy: Cells, cell: Cell) -> Cells {
+  claim result & ~enemy == 0
   claim if own & enemy == 0 and not grid.has(own | enemy, cell) {
     every other in 0..64 {
       grid.has(result, other) == rules.is_trapped(own, enemy, cell, other)

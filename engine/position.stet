@@ -95,6 +95,8 @@ pub fn Position.moves(self) -> List<Move> {
 
 // Returns the position that a move leads to.
 pub fn Position.after(self, move: Move) -> Position fails IllegalMove {
+  claim never panics
+
   // A permanent disc doesn't flip, and is still marked afterward, so no later move flips it either.
   tested claim if succeeds {
     @permanent() & ((@black ^ result.black) | ~result.permanent()) == 0
@@ -112,6 +114,8 @@ pub fn Position.after(self, move: Move) -> Position fails IllegalMove {
   if flipped == 0 { fail :flips_nothing }
 
   gained = flipped | grid.only(cell)
+  prove flipped & ~@board == 0
+  prove gained & ~@board == 0 by bits
   match @turn {
     :black => Position {
       board: @board,
