@@ -27,8 +27,9 @@ pub proof fn passes_only_when_stuck(position: Position) {
   claim (try_move(position, :pass) is not none)
     == (not can_place(own, enemy, position.empty()) and can_place(enemy, own, position.empty()))
 
+  // The code asks whether each side's set of placements is empty.
   flips.some_placement(own, enemy, position.empty())
-  flips.some_placement(enemy, own, position.empty())
+  flips.some_placement(enemy, own, position.empty())  // This is for the end of the game.
 }
 
 pub proof fn passing_changes_only_the_turn(position: Position) {

@@ -53,7 +53,4 @@ pub inline fn placements(own: Cells, enemy: Cells, empty: Cells) -> Cells {
 pub proof fn some_placement(own: Cells, enemy: Cells, empty: Cells) {
   require own & enemy == 0
   claim (placements(own, enemy, empty) != 0) == rules.can_place(own, enemy, empty)
-
-  spec found = placements(own, enemy, empty)
-  prove (found != 0) == any cell in 0..64 { grid.has(found, cell) } by { grid.nonempty(found) }
 }

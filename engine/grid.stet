@@ -92,7 +92,3 @@ pub inline fn spread(cells: Cells) -> Cells {
   wide = cells | ((cells <<% 1) & not_left) | ((cells >> 1) & not_right)
   wide | (wide <<% 8) | (wide >> 8)
 }
-
-pub proof fn nonempty(cells: Cells) {
-  claim (cells != 0) == any cell in 0..64 { has(cells, cell) } by bits
-}

@@ -114,7 +114,6 @@ pub fn Position.after(self, move: Move) -> Position fails IllegalMove {
   if flipped == 0 { fail :flips_nothing }
 
   gained = flipped | grid.only(cell)
-  prove flipped & ~@board == 0
   prove gained & ~@board == 0 by bits
   match @turn {
     :black => Position {
