@@ -16,4 +16,4 @@
 - Any arrangement of discs is a position, even one that no game could reach.
 - A drawing's rows have to be of one length, and a space isn't a symbol. `draw` leaves off rows and columns at the bottom and right that are all holes.
 - Where several moves are equally good, `solve` may give any of them, and which one can depend on the options. `score_moves` lists them in the order of their cells.
-- A search that reaches `max_positions` fails with `TooManyPositions`, and gives no estimate. It first finishes the last six empty cells of the line that it's on, so it can go a little past the limit.
+- A search that reaches `max_positions` fails with `TooManyPositions`, and gives no estimate. It first finishes the last eight empty cells of the line that it's on, so it can go a little past the limit.

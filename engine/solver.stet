@@ -36,8 +36,8 @@ pub fn solve(start: Position, options: Options = Options {}) -> Solution {
     margin,
     moves,
     permanent: start.permanent(),
-    positions_searched: search.positions,
-    permanent_cutoffs: search.cutoffs,
+    positions_searched: search.pruner.positions,
+    permanent_cutoffs: search.pruner.cutoffs,
   }
 }
 

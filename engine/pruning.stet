@@ -1,0 +1,26 @@
+// Settles positions by their permanent discs, and keeps a search's counts.
+import ./grid { Cells }
+import ./margins { Bar, Margin, margin_ceiling }
+import ./permanent { Shape }
+
+pub data Pruner {
+  shape: Shape,
+  is_on: Bool,
+  positions: Int = 0,
+
+  // How many positions were settled by permanent discs alone.
+  cutoffs: Int = 0,
+}
+
+// It's seldom worth finding the enemy's permanent discs unless it could spare this many of them.
+// A ceiling that barely reaches the bar is also a weak bound, which can cost the search a probe.
+const spare_discs = 8
+
+// Returns a bound that's no higher than the bar, if the enemy's permanent discs give one.
+pub inline fn Pruner.cutoff(edit self, own: Cells, enemy: Cells, bar: Bar) -> Margin? {
+  if margin_ceiling(@shape.board, enemy) + 2 * spare_discs > bar or not @is_on { return none }
+  ceiling = margin_ceiling(@shape.board, @shape.permanent(enemy, own))
+  if ceiling > bar { return none }
+  @cutoffs += 1
+  ceiling
+}

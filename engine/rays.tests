@@ -1,0 +1,10 @@
+import ../tests/plain { mask, scattered }
+
+test "the rays agree with the plain rules" (seed: u64, empties: u8) {
+  game = scattered(seed, empties % 40)
+  (own, enemy, empty) = (game.cells_with(:own), game.cells_with(:enemy), game.cells_with(:empty))
+  expect placements(own, enemy, empty) == mask(game.placements())
+  for cell in grid.list(empty) {
+    expect flips(own, enemy, grid.only(cell)) == mask(game.flips(cell))
+  }
+}
