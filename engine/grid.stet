@@ -92,3 +92,17 @@ pub inline fn spread(cells: Cells) -> Cells {
   wide = cells | ((cells <<% 1) & not_left) | ((cells >> 1) & not_right)
   wide | (wide <<% 8) | (wide >> 8)
 }
+
+// Returns the cells of a set that have no neighbor in it.
+pub inline fn lone(cells: Cells) -> Cells {
+  sides = ((cells <<% 1) & not_left) | ((cells >> 1) & not_right)
+  cells & ~(sides | ((sides | cells) <<% 8) | ((sides | cells) >> 8))
+}
+
+pub inline fn each_cell(cells: Cells, visit: fn(Cell)) {
+  var rest = cells
+  while rest != 0 {
+    visit(first(rest))
+    rest &= rest - 1
+  }
+}

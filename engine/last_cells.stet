@@ -1,15 +1,19 @@
 // Searches the last eight empty cells, where nearly all of a search's positions are.
 //
 // Each of the cells keeps one lane of a row, so a position makes and weighs all of its moves at
-// once. Nothing here is worth remembering in the memo.
+// once.
 import ./grid { Cells, spread }
 import ./last_two
 import ./margins { Bar, Margin, final_margin, no_margin, opposite }
+import ./memo { Known }
 import ./pruning { Pruner }
 import ./rays { flips, placements }
 import ./rows { Lane, Row, lanes_where, least, one_each, row }
 
 pub const most_cells = 8
+
+// With this many, a position is worth remembering.
+const remembered_cells = 7
 
 // With this few, weighing the moves costs more than it saves.
 const few_cells = 4
@@ -39,11 +43,35 @@ inline fn Lanes.probe(
   empty: Cells,
   bar: Bar,
 ) -> Margin {
-  if empty.count_ones() > few_cells {
+  if empty.count_ones() >= remembered_cells {
+    @probe_remembered(edit pruner, own, enemy, empty, bar)
+  } else if empty.count_ones() > few_cells {
     @probe_weighed(edit pruner, own, enemy, empty, bar)
   } else {
     @probe_few(edit pruner, own, enemy, empty, bar)
   }
+}
+
+simd fn Lanes.probe_remembered(
+  self,
+  edit pruner: Pruner,
+  own: Cells,
+  enemy: Cells,
+  empty: Cells,
+  bar: Bar,
+) -> Margin {
+  known = pruner.memo.get(own, enemy)
+  if known.low > bar { return known.low }
+  if known.high <= bar { return known.high }
+  bound = @probe_weighed(edit pruner, own, enemy, empty, bar)
+  learned = if bound > bar {
+    Known { ..known, low: i8(bound) }
+  } else {
+    Known { ..known, high: i8(bound) }
+  }
+
+  pruner.memo.put(own, enemy, learned)
+  bound
 }
 
 // Starts with the move that leaves the fewest replies, and favors corners and odd regions.
@@ -65,11 +93,13 @@ simd fn Lanes.probe_weighed(
   corners = pruner.shape.corners
   (next_own, next_enemy) = (row(k => enemy ^ flipped[k]), row(k => own | flipped[k] | @discs[k]))
   var costs = row(k => {
-    replies = placements(next_own[k], next_enemy[k], empty ^ @discs[k])
-    cost = replies.count_ones()
-      + (replies & corners).count_ones()
-      + Int(@discs[k] & corners == 0)
-      + Int(not @is_odd(k, empty))
+    rest = empty ^ @discs[k]
+    replies = placements(next_own[k], next_enemy[k], rest)
+    cost = 4 * replies.count_ones()
+      + 2 * (replies & corners).count_ones()
+      + 2 * (replies & grid.lone(rest)).count_ones()
+      + 2 * Int(@discs[k] & corners == 0)
+      + 3 * Int(not @is_odd(k, empty))
     if flipped[k] != 0 { u64(8 * cost + k) } else { no_move }
   })
 

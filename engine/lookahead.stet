@@ -1,49 +1,55 @@
-// A rough search of a few moves, for ordering the moves above large trees. Its scores aren't
-// margins.
-import ./flips { flips, placements }
-import ./grid { Cells, first, only, spread }
+// A rough search of a few moves, which sharpens the network's estimates above large trees.
+import ./children { Child, judge, promote_best, push_all }
+import ./network { per_disc }
 import ./permanent { Shape }
 
-// No rating reaches this, in either direction.
-const score_limit = 1024
+// No estimate reaches this, in either direction.
+pub const beyond = 1 << 28
 
-// Returns how promising the position looks for `own`, after `depth` more moves.
-pub simd fn score(
+// The network is seldom off by more than this, so a position that's further out isn't searched.
+const doubt = 10 * per_disc
+
+pub type Lookahead {
+  // The children of each position on the line that's being looked at.
+  stack: List<Child> = [],
+
+  pub readonly positions: Int = 0,
+}
+
+pub fn Lookahead.new() -> Lookahead { Lookahead {} }
+
+// Returns an estimate of the position's margin after `depth` more moves. Outside the floor and the
+// ceiling it's only a bound.
+pub simd fn Lookahead.estimate(
+  edit self,
   shape: Shape,
-  own: Cells,
-  enemy: Cells,
+  position: Child,
   depth: Size,
-  floor: Int = -score_limit,
-  ceiling: Int = score_limit,
+  floor: Int,
+  ceiling: Int,
 ) -> Int {
   decreases depth
 
-  var cells = placements(own, enemy, shape.board & ~(own | enemy)), best = floor
-  if depth == 0 or cells == 0 { return rating(shape, own, enemy) - rating(shape, enemy, own) }
-
-  while cells != 0 and best < ceiling {
-    cell = first(cells)
-    cells &= cells - 1
-    flipped = flips(own, enemy, cell)
-
-    // allow(deep-input): Each call fills a cell.
-    best = max(
-      best,
-      -score(shape, enemy ^ flipped, own | flipped | only(cell), depth - 1, -ceiling, -best),
-    )
+  if depth == 0 or position.moves == 0 or not floor - doubt < position.estimate < ceiling + doubt {
+    return position.estimate
   }
 
+  start = @stack.size
+  push_all(edit @stack, shape.board, position)
+  judge(edit @stack[start..], shape, position)
+  @positions += @stack.size - start
+  for edit child in @stack[start..] { child.promise = -child.estimate }
+
+  var best = -beyond
+  for next in start..@stack.size {
+    promote_best(edit @stack[next..])
+    child = copy @stack[next]
+
+    // allow(deep-input): Each call fills a cell.
+    best = max(best, -@estimate(shape, child, depth - 1, -ceiling, -max(floor, best)))
+    if best >= ceiling { break }
+  }
+
+  @stack.truncate(start)
   best
-}
-
-// Rates what a side can do now, and the empty cells beside enemy discs where it may move later.
-pub inline fn freedom(shape: Shape, own: Cells, enemy: Cells) -> Int {
-  empty = shape.board & ~(own | enemy)
-  cells = placements(own, enemy, empty)
-  4 * (cells.count_ones() + (cells & shape.corners).count_ones())
-    + (spread(enemy) & empty).count_ones()
-}
-
-inline fn rating(shape: Shape, own: Cells, enemy: Cells) -> Int {
-  freedom(shape, own, enemy) + 3 * shape.permanent(own, enemy).count_ones()
 }

@@ -1,13 +1,29 @@
-import ../tests/plain { scattered }
+import ../tests/plain { mask, scattered }
+import ./rays
 
-test "the side that holds a corner and has the only move looks better" {
-  shape = Shape.new(0b1111)
-  expect score(shape, 0b0001, 0b0010, 0) > 0 and score(shape, 0b0010, 0b0001, 0) < 0
+fn position_of(game: plain.Game) -> Child {
+  Child {
+    own: game.cells_with(:own),
+    enemy: game.cells_with(:enemy),
+    moves: mask(game.placements()),
+  }
 }
 
-test "a score stays inside its limits" (seed: u64, empties: u8) {
+test "the side that holds the corners and most of the discs looks better" {
+  (many, few) = (u64(0x81ff_ffff_ff00_00ff), u64(0x00ff_0000))
+  (shape, empty) = (Shape.new(u64.max_value()), ~(many | few))
+  var ahead = Lookahead.new()
+  leader = Child { own: many, enemy: few, moves: rays.placements(many, few, empty) }
+  expect ahead.estimate(shape, leader, each(1..3), -beyond, beyond) > 0
+}
+
+test "an estimate stays inside its limits, and leaves nothing on the stack" (
+  seed: u64,
+  empties: u8,
+) {
   game = scattered(seed, empties % 65)
   shape = Shape.new(~game.cells_with(:hole))
-  expect score(shape, game.cells_with(:own), game.cells_with(:enemy), each(0..3)).abs()
-    < score_limit
+  var ahead = Lookahead.new()
+  expect ahead.estimate(shape, position_of(game), each(0..3), -beyond, beyond).abs() < beyond
+  expect ahead.stack.is_empty()
 }

@@ -1,54 +1,99 @@
 // Guesses which moves will cut a search short. A bad guess costs time, and never changes an answer.
-import ./flips { flips }
-import ./grid { Cell, Cells, first, has, only }
-import ./lookahead
+//
+// The weights here are those that gave the smallest searches of random endings.
+import ./children { Child, judge }
+import ./grid { Cells, spread }
+import ./lookahead { Lookahead, beyond }
+import ./margins { Bar }
+import ./network { per_disc }
 import ./permanent { Shape }
+import ./rays { placements }
 import ./regions
 
-// Each candidate is 64 times its promise, plus its cell, so the largest is the one to
-// try.
-pub type Candidates { packed: [i32; 64], size: Int } where 0 <= size <= 64
+// With this many empty cells, the network saves more than it costs.
+pub const judged_cells = 12
 
-// With this many empty cells, looking ahead saves more than it costs. It goes a move deeper for
-// every three more, up to a depth that still takes only a moment.
-const many_cells = 12
-const deepest_look = 4
+// With this many, so does looking ahead. It goes a move deeper for every two more, up to a depth
+// that still takes only a moment.
+const lookahead_cells = 14
+const deepest_look = 6
 
-// Prefers moves that leave the enemy few replies, since those lead to small trees as well as to
-// wins.
-pub inline fn Candidates.new(shape: Shape, own: Cells, enemy: Cells, cells: Cells) -> Candidates {
-  empty = shape.board & ~(own | enemy)
-  odd = regions.odd(empty)
-  var candidates = Candidates { packed: [0; 64], size: 0 }, remaining = cells
-  while remaining != 0 {
-    cell = first(remaining)
-    remaining &= remaining - 1
-    flipped = flips(own, enemy, cell)
-    (next_own, next_enemy) = (own | flipped | only(cell), enemy ^ flipped)
+// A move's estimate only has to be sharp when it's this near the bar.
+const window = 19 * per_disc
 
-    var promise = 4 * Int(has(shape.corners, cell)) + 2 * Int(has(odd, cell))
-    promise -= lookahead.freedom(shape, next_enemy, next_own)
-    if empty.count_ones() >= many_cells {
-      depth = min((empty.count_ones() - many_cells) / 3, deepest_look)
-      promise = 2 * promise - lookahead.score(shape, next_enemy, next_own, depth)
-    }
-
-    candidates.packed[candidates.size] = i32(64 * promise + cell)
-    candidates.size += 1
+// Sets the promise of the parent's children.
+pub inline fn weigh(
+  edit children: [Child],
+  edit ahead: Lookahead,
+  shape: Shape,
+  parent: Child,
+  bar: Bar,
+) {
+  empty = shape.board & ~(parent.own | parent.enemy)
+  if empty.count_ones() >= judged_cells {
+    weigh_by_network(edit children, edit ahead, shape, parent, bar)
+  } else {
+    for edit child in children { child.promise = quick_promise(shape, empty, child) }
   }
-
-  candidates
 }
 
-// Removes and returns the most promising cell. Most searches stop after one, so sorting wouldn't
-// pay.
-pub inline fn Candidates.next(edit self) -> Cell? {
-  if @size == 0 { return none }
-  @size -= 1
-  var best = @packed[@size]
-  for at in 0..@size {
-    (best, @packed[at]) = (max(best, @packed[at]), min(best, @packed[at]))
-  }
+// Prefers moves that leave the enemy few replies, since those lead to small trees as well as to
+// wins. A reply in a region of one cell is worse still, since the enemy then has its last move.
+inline fn quick_promise(shape: Shape, empty: Cells, child: Child) -> i32 {
+  rest = empty & ~child.enemy
+  i32(
+    6 * Int(child.enemy & empty & shape.corners != 0)
+      - 8 * child.moves.count_ones()
+      - 8 * (child.moves & grid.lone(rest)).count_ones()
+      - 3 * (child.moves & shape.corners).count_ones()
+      - 2 * (spread(child.enemy) & rest).count_ones()
+  )
+}
 
-  Int(best & 63)
+simd fn weigh_by_network(
+  edit children: [Child],
+  edit ahead: Lookahead,
+  shape: Shape,
+  parent: Child,
+  bar: Bar,
+) {
+  judge(edit children, shape, parent)
+  empty = shape.board & ~(parent.own | parent.enemy)
+  depth = ((empty.count_ones() - lookahead_cells + 2) / 2).clamp(0, deepest_look)
+  (target, odd) = (per_disc * bar + per_disc / 2, regions.odd(empty))
+  for edit child in children {
+    if depth > 0 {
+      deeper = ahead.estimate(shape, child, depth, -target - window, window - target)
+      child.estimate = i32((3 * deeper + child.estimate) / 4)
+    }
+
+    // A lead counts for less once it's safe, and it's traded against the size of the tree.
+    lead = -Int(child.estimate) - target
+    value = 9 * lead + 7 * min(lead, 10 * per_disc) + 100 * Int(child.enemy & odd != 0)
+    child.promise = i32(value - tree_size(empty & ~child.enemy, child))
+  }
+}
+
+// 16 times the logarithm, to base 2, of one more than the index.
+const logarithms: [u8; 16] = [0, 16, 25, 32, 37, 41, 45, 48, 51, 53, 55, 57, 59, 61, 63, 64]
+
+// Rates the replies that the enemy has now, and those that it may have later.
+inline fn tree_size(empty: Cells, child: Child) -> Int {
+  frontier = spread(empty)
+  (97 + 5 * empty.count_ones()) * Int(logarithms[min(child.moves.count_ones(), 15)])
+    + 250 * (spread(child.enemy) & empty).count_ones()
+    + 50 * ((frontier & child.enemy).count_ones() - (frontier & child.own).count_ones())
+    - 30 * child.own.count_ones()
+}
+
+// Returns a bar near the position's margin, since one that's far from it takes many more probes.
+pub simd fn first_bar(edit ahead: Lookahead, shape: Shape, own: Cells, enemy: Cells) -> Bar {
+  empty = shape.board & ~(own | enemy)
+  depth = ((empty.count_ones() - 8) / 2).clamp(1, deepest_look + 1)
+  position = Child { own, enemy, moves: placements(own, enemy, empty) }
+  guess = ahead.estimate(shape, position, depth, -beyond, beyond)
+
+  // A game that fills the board has a margin of the board's parity, so the bar goes between two.
+  parity = shape.board.count_ones() % 2
+  (2 * (guess - per_disc * parity).floor_div(2 * per_disc) + parity + 1).clamp(-64, 63)
 }

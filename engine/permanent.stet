@@ -14,7 +14,7 @@ pub type Shape {
   // A disc on one of these is permanent at once.
   pub readonly corners: Cells,
 
-  walled: [Cells; 4],
+  pub readonly walled: [Cells; 4],
   rails: List<Rail>,
 }
 

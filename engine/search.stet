@@ -1,17 +1,26 @@
 // An exact search to the end of the game. Margins here are always those of `own`, the side to move.
+import ./children { Child, promote_best, push_all }
 import ./flips { flips, placements }
 import ./grid { Cell, Cells, first, only }
 import ./memo { Known, Memo }
-import ./ordering { Candidates }
+import ./ordering
 import ./permanent { Shape }
 import ./last_cells
+import ./lookahead { Lookahead }
 import ./margins { final_margin, no_margin }
 import ./pruning { Pruner }
 
 // With this many empty cells, it pays to look up where every move leads before searching any.
 const recall_cells = 9
 
-pub type Search { pub readonly pruner: Pruner, memo: Memo, options: Options }
+pub type Search {
+  pub readonly pruner: Pruner,
+  options: Options,
+  ahead: Lookahead = Lookahead.new(),
+
+  // The children of each position on the line that's being searched.
+  stack: List<Child> = [],
+}
 
 pub data Options {
   // The most memory to use for remembering positions. Small endings take less, and 0 takes one
@@ -40,13 +49,20 @@ pub fn Search.new(board: Cells, empty_count: Int, options: Options) -> Search {
   // Trees more than double with each empty cell, so this many buckets is seldom too many.
   useful = 1 << min(max(empty_count - 3, 0), 48)
   bucket_count = max(min(useful, options.memory_bytes / memo.bucket_bytes), 1)
-  pruner = Pruner { shape: Shape.new(board), is_on: options.prune_with_permanent }
-  Search { pruner, memo: Memo.new(bucket_count), options }
+  pruner = Pruner {
+    shape: Shape.new(board),
+    is_on: options.prune_with_permanent,
+    memo: Memo.new(bucket_count),
+  }
+
+  Search { pruner, options }
 }
+
+pub fn Search.positions(self) -> Int { @pruner.positions + @ahead.positions }
 
 // Returns the margin of perfect play, by moving the bar until the two bounds meet.
 pub fn Search.margin(edit self, own: Cells, enemy: Cells) -> Int {
-  var low = -64, high = 64, bar = 0
+  var low = -64, high = 64, bar: Int = ordering.first_bar(edit @ahead, @pruner.shape, own, enemy)
   while low < high {
     bound = @probe(own, enemy, bar)
     if bound > bar { (low, bar) = (bound, bound) } else { (high, bar) = (bound, bound - 1) }
@@ -58,7 +74,7 @@ pub fn Search.margin(edit self, own: Cells, enemy: Cells) -> Int {
 // Returns a placement that reaches the margin of perfect play. `own` has to have a placement.
 pub fn Search.best_cell(edit self, own: Cells, enemy: Cells, margin: Int) -> Cell {
   cells = placements(own, enemy, @empty(own, enemy))
-  (bound, cell) = @probe_moves(own, enemy, cells, @memo.get(own, enemy).cell, margin - 1)
+  (bound, cell) = @probe_moves(own, enemy, cells, @pruner.memo.get(own, enemy).cell, margin - 1)
   if bound != margin { panic("the best move reaches the margin of perfect play") }
   cell
 }
@@ -78,12 +94,12 @@ simd fn Search.probe(edit self, own: Cells, enemy: Cells, bar: Int) -> Int {
     return last_cells.probe(edit @pruner, own, enemy, bar)
   }
 
-  if @options.max_positions is some(max_positions) and @pruner.positions >= max_positions {
+  if @options.max_positions is some(max_positions) and @positions() >= max_positions {
     fail TooManyPositions { max_positions }
   }
 
   @pruner.positions += 1
-  @memo.prefetch(own, enemy)
+  @pruner.memo.prefetch(own, enemy)
   if @pruner.cutoff(own, enemy, bar) is some(ceiling) { return ceiling }
 
   cells = placements(own, enemy, empty)
@@ -94,7 +110,7 @@ simd fn Search.probe(edit self, own: Cells, enemy: Cells, bar: Int) -> Int {
     return -@probe(enemy, own, -bar - 1)
   }
 
-  known = @memo.get(own, enemy)
+  known = @pruner.memo.get(own, enemy)
   if known.low > bar { return known.low }
   if known.high <= bar { return known.high }
   if empty.count_ones() >= recall_cells and @recall_move(own, enemy, cells, bar) is some(bound) {
@@ -108,7 +124,7 @@ simd fn Search.probe(edit self, own: Cells, enemy: Cells, bar: Int) -> Int {
     Known { ..known, high: i8(bound) }
   }
 
-  @memo.put(own, enemy, learned)
+  @pruner.memo.put(own, enemy, learned)
   bound
 }
 
@@ -119,7 +135,7 @@ inline fn Search.recall_move(self, own: Cells, enemy: Cells, cells: Cells, bar: 
     cell = first(remaining)
     remaining &= remaining - 1
     flipped = flips(own, enemy, cell)
-    bound = -Int(@memo.get(enemy ^ flipped, own | flipped | only(cell)).high)
+    bound = -Int(@pruner.memo.get(enemy ^ flipped, own | flipped | only(cell)).high)
     if bound > bar { return bound }
   }
 
@@ -142,11 +158,20 @@ inline fn Search.probe_moves(
     others ^= only(cell)
   }
 
-  var candidates = Candidates.new(@pruner.shape, own, enemy, others)
-  while best <= bar and candidates.next() is some(cell) {
-    bound = @probe_move(own, enemy, cell, bar)
-    if bound > best { (best, best_cell) = (bound, cell) }
+  (start, parent) = (@stack.size, Child { own, enemy, moves: others })
+  push_all(edit @stack, @pruner.shape.board, parent)
+  if others.count_ones() > 1 {
+    ordering.weigh(edit @stack[start..], edit @ahead, @pruner.shape, parent, bar)
   }
 
+  for next in start..@stack.size {
+    promote_best(edit @stack[next..])
+    child = copy @stack[next]
+    bound = -@probe(child.own, child.enemy, -bar - 1)
+    if bound > best { (best, best_cell) = (bound, first(child.enemy & others)) }
+    if best > bar { break }
+  }
+
+  @stack.truncate(start)
   (best, best_cell)
 }

@@ -16,5 +16,5 @@ test "permanent discs settle a lost position without trying a move" {
   (own, enemy) = (u64(0x55) << 40, (u64(0xaa) << 40) | 0xff_ffff_ffff)
   var search = Search.new(u64.max_value(), 16, Options {})
   expect search.probe(own, enemy, 0) <= 64 - 2 * 40
-  expect search.pruner.positions == 1 and search.pruner.cutoffs == 1
+  expect search.positions() == 1 and search.pruner.cutoffs == 1
 }

@@ -36,7 +36,7 @@ pub fn solve(start: Position, options: Options = Options {}) -> Solution {
     margin,
     moves,
     permanent: start.permanent(),
-    positions_searched: search.pruner.positions,
+    positions_searched: search.positions(),
     permanent_cutoffs: search.pruner.cutoffs,
   }
 }

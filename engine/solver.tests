@@ -82,7 +82,9 @@ test "pruning with permanent discs doesn't change a margin" (seed: u64, empties:
 
 test "pruning with permanent discs saves work" {
   var with_it = 0, without = 0
-  for seed in 0..20 {
+
+  // It can cost one ending an extra probe, so it takes many for the saving to show.
+  for seed in 0..200 {
     start = position_of(scattered(u64(seed), 10), :black)
     with_it += solve(start).positions_searched
     solution = solve(start, unpruned)

@@ -1,0 +1,78 @@
+// Makes a position's moves, eight at a time, and has the network judge where each leads.
+import ./features { count_kinds }
+import ./grid { Cells, each_cell, has }
+import ./network
+import ./permanent { Shape }
+import ./rays { flips, placements }
+import ./rows { one_each, row }
+
+// A position after a move, as the side that's then to move sees it.
+pub data Child {
+  own: Cells,
+  enemy: Cells,
+  moves: Cells,
+
+  // The network's estimate of its margin, once `judge` has made one.
+  estimate: i32 = 0,
+
+  // How good the move looks to the side that makes it. The search tries the highest first.
+  promise: i32 = 0,
+}
+
+// Pushes a child for each of the parent's moves.
+pub inline fn push_all(edit children: List<Child>, board: Cells, parent: Child) {
+  Child { own, enemy, .. } = parent
+  var waiting = parent.moves
+  while waiting != 0 {
+    discs = one_each(waiting)
+    flipped = row(k => flips(own, enemy, discs[k]))
+    (next_own, next_enemy) = (row(k => enemy ^ flipped[k]), row(k => own | flipped[k] | discs[k]))
+    moves = row(k => placements(next_own[k], next_enemy[k], board ^ (own | enemy | discs[k])))
+    for k in 0..min(waiting.count_ones(), 8) {
+      children.push(Child { own: next_own[k], enemy: next_enemy[k], moves: moves[k] })
+      waiting ^= discs[k]
+    }
+  }
+}
+
+// Sets the estimate of each of the parent's children.
+pub simd fn judge(edit children: [Child], shape: Shape, parent: Child) {
+  // What the children share is added up once.
+  var shared = [i16(0); network.width]
+  each_cell(~shape.board, cell => network.add(edit shared, features.hole(cell)))
+  each_cell(parent.enemy, cell => network.add(edit shared, features.own_disc(cell)))
+
+  var own = [u64(0); 8], enemy = [u64(0); 8], moves = [u64(0); 8]
+  for start in 0..children.size by 8 {
+    edit group = children[start..min(start + 8, children.size)]
+    for k, child in group {
+      (own[k], enemy[k], moves[k]) = (child.own, child.enemy, child.moves)
+    }
+
+    sights = features.sights(shape, own, enemy, moves)
+
+    for k, edit child in group {
+      var sums = copy shared
+      for kind in 0..count_kinds { network.add(edit sums, Int(sights.counts[kind][k])) }
+      each_cell(shape.board & ~(child.own | child.enemy), cell => {
+        feature =
+          features.empty_cell(cell, has(child.moves, cell), has(sights.enemy_moves[k], cell))
+        network.add(edit sums, feature)
+      })
+
+      each_cell(
+        parent.enemy ^ child.own,
+        cell => network.remove(edit sums, features.own_disc(cell)),
+      )
+      child.estimate = i32(network.estimate(sums))
+    }
+  }
+}
+
+// Moves the most promising of some children to the front. Most searches stop after one, so sorting
+// wouldn't pay.
+pub inline fn promote_best(edit children: [Child]) {
+  var best = Int.min_value()
+  for at, child in children { best = max(best, 64 * Int(child.promise) + at) }
+  children.swap(0, best & 63)
+}
