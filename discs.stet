@@ -8,6 +8,8 @@ import ./engine/position
 import ./engine/search
 import ./engine/solver
 
+pub type WorkerCount = search.WorkerCount
+
 // The cell in a given row and column is number 8 * row + column, counting from 0 at the top left.
 pub type Cell = grid.Cell
 

@@ -1,33 +1,19 @@
-import ../tests/plain { mask, scattered }
+import ../tests/plain { scattered }
+import ../tests/samples { child_of }
 
 test "there's a child for each placement, however many there are" (seed: u64, empties: u8) {
   game = scattered(seed, empties % 50)
-  parent = Child {
-    own: game.cells_with(:own),
-    enemy: game.cells_with(:enemy),
-    moves: mask(game.placements()),
-  }
+  parent = child_of(game)
 
   var children = List<Child>()
   push_all(edit children, ~game.cells_with(:hole), parent)
-  expect children == game.placements().map(cell => {
-    next = game.placed(cell)
-    Child {
-      own: next.cells_with(:own),
-      enemy: next.cells_with(:enemy),
-      moves: mask(next.placements()),
-    }
-  })
+  expect children == game.placements().map(cell => child_of(game.placed(cell)))
 }
 
 test "a child's estimate doesn't depend on its lane or its parent" (seed: u64, empties: u8) {
   game = scattered(seed, empties % 50)
   shape = Shape.new(~game.cells_with(:hole))
-  parent = Child {
-    own: game.cells_with(:own),
-    enemy: game.cells_with(:enemy),
-    moves: mask(game.placements()),
-  }
+  parent = child_of(game)
 
   var children = List<Child>()
   push_all(edit children, shape.board, parent)

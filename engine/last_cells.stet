@@ -5,7 +5,7 @@
 import ./grid { Cells, spread }
 import ./last_two
 import ./margins { Bar, Margin, final_margin, no_margin, opposite }
-import ./memo { Known }
+import ./memo { Entry, Known }
 import ./pruning { Pruner }
 import ./rays { flips, placements }
 import ./rows { Lane, Row, lanes_where, least, one_each, row }
@@ -13,7 +13,7 @@ import ./rows { Lane, Row, lanes_where, least, one_each, row }
 pub const most_cells = 8
 
 // With this many, a position is worth remembering.
-const remembered_cells = 7
+const remembered_cells = 6
 
 // With this few, weighing the moves costs more than it saves.
 const few_cells = 4
@@ -60,17 +60,13 @@ simd fn Lanes.probe_remembered(
   empty: Cells,
   bar: Bar,
 ) -> Margin {
-  known = pruner.memo.get(own, enemy)
-  if known.low > bar { return known.low }
-  if known.high <= bar { return known.high }
-  bound = @probe_weighed(edit pruner, own, enemy, empty, bar)
-  learned = if bound > bar {
-    Known { ..known, low: i8(bound) }
-  } else {
-    Known { ..known, high: i8(bound) }
+  if pruner.memo.get(own, enemy).bound(bar) is some(bound) {
+    pruner.positions += 1
+    return bound
   }
 
-  pruner.memo.put(own, enemy, learned)
+  bound = @probe_weighed(edit pruner, own, enemy, empty, bar)
+  pruner.memo.learn(Entry { own, enemy, known: Known.of(bound, bar, none) })
   bound
 }
 

@@ -1,13 +1,6 @@
-import ../tests/plain { mask, scattered }
+import ../tests/plain { scattered }
+import ../tests/samples { child_of }
 import ./rays
-
-fn position_of(game: plain.Game) -> Child {
-  Child {
-    own: game.cells_with(:own),
-    enemy: game.cells_with(:enemy),
-    moves: mask(game.placements()),
-  }
-}
 
 test "the side that holds the corners and most of the discs looks better" {
   (many, few) = (u64(0x81ff_ffff_ff00_00ff), u64(0x00ff_0000))
@@ -24,6 +17,6 @@ test "an estimate stays inside its limits, and leaves nothing on the stack" (
   game = scattered(seed, empties % 65)
   shape = Shape.new(~game.cells_with(:hole))
   var ahead = Lookahead.new()
-  expect ahead.estimate(shape, position_of(game), each(0..3), -beyond, beyond).abs() < beyond
+  expect ahead.estimate(shape, child_of(game), each(0..3), -beyond, beyond).abs() < beyond
   expect ahead.stack.is_empty()
 }

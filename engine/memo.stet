@@ -1,12 +1,34 @@
 // Remembers bounds on the margins of positions on one board. An entry holds its whole position, so
 // two that hash alike are never confused.
-import ./grid { Cells }
+import ./grid { Cell, Cells }
+import ./margins { Bar, Margin }
 
-// The margin is from `low` to `high`. `cell` is the last move that cut the search short, if any
-// did.
+// The margin is from `low` to `high`. `cell` is a move that reaches `low`, if one is known.
 pub data Known { low: i8 = -64, high: i8 = 64, cell: u8? = none }
 
-type Entry { own: Cells = 0, enemy: Cells = 0, known: Known = Known {} }
+// What a probe has shown, given the move that it ended on.
+pub inline fn Known.of(bound: Margin, bar: Bar, cell: Cell?) -> Known {
+  if bound > bar {
+    Known { low: i8(bound), cell: cell.map(it => u8(it)) }
+  } else {
+    Known { high: i8(bound) }
+  }
+}
+
+pub inline fn Known.joined(self, other: Known) -> Known {
+  Known {
+    low: max(@low, other.low),
+    high: min(@high, other.high),
+    cell: if other.low > @low { other.cell } else { @cell },
+  }
+}
+
+// Returns a bound that settles a probe, if there is one.
+pub inline fn Known.bound(self, bar: Bar) -> Margin? {
+  if @low > bar { Int(@low) } else if @high <= bar { Int(@high) } else { none }
+}
+
+pub data Entry { own: Cells = 0, enemy: Cells = 0, known: Known = Known {} }
 
 // `costly` keeps the position with the most empty cells, and `recent` takes whatever it turns away.
 type Bucket { costly: Entry = Entry {}, recent: Entry = Entry {} }
@@ -30,12 +52,14 @@ pub inline fn Memo.get(self, own: Cells, enemy: Cells) -> Known {
   Known {}
 }
 
-pub inline fn Memo.put(edit self, own: Cells, enemy: Cells, known: Known) {
-  slot = @slot(own, enemy)
+// Adds to what's known of the entry's position.
+pub inline fn Memo.learn(edit self, entry: Entry) {
+  slot = @slot(entry.own, entry.enemy)
   edit bucket = @buckets[slot]
-  entry = Entry { own, enemy, known }
-  if bucket.costly.is_for(own, enemy) {
-    bucket.costly = entry
+  if bucket.costly.is_for(entry.own, entry.enemy) {
+    bucket.costly.known = bucket.costly.known.joined(entry.known)
+  } else if bucket.recent.is_for(entry.own, entry.enemy) {
+    bucket.recent.known = bucket.recent.known.joined(entry.known)
   } else if entry.disc_count() <= bucket.costly.disc_count() or bucket.costly.disc_count() == 0 {
     (bucket.costly, bucket.recent) = (entry, bucket.costly)
   } else {
@@ -44,11 +68,9 @@ pub inline fn Memo.put(edit self, own: Cells, enemy: Cells, known: Known) {
 }
 
 inline fn Memo.slot(self, own: Cells, enemy: Cells) -> Int {
-  hash = mix(own, 0x9e37_79b9_7f4a_7c15) ^ mix(enemy, 0xc2b2_ae3d_27d4_eb4f)
-  Int((hash *% 0xff51_afd7_ed55_8ccd).mul_high(u64(@buckets.size)))
+  mixed = own ^ (enemy *% 0xc2b2_ae3d_27d4_eb4f).swap_bytes()
+  Int((mixed *% 0x9e37_79b9_7f4a_7c15).mul_high(u64(@buckets.size)))
 }
-
-inline fn mix(cells: Cells, factor: u64) -> u64 { (cells *% factor) ^ cells.mul_high(factor) }
 
 inline fn Entry.is_for(self, own: Cells, enemy: Cells) -> Bool { (@own == own) & (@enemy == enemy) }
 

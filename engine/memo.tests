@@ -1,3 +1,7 @@
+fn Memo.put(edit self, own: Cells, enemy: Cells, known: Known) {
+  @learn(Entry { own, enemy, known })
+}
+
 test "a full bucket keeps its costliest position and its latest" {
   var memo = Memo.new(1)
   memo.put(0b0011, 0b0100, Known { low: 1 })
@@ -7,19 +11,29 @@ test "a full bucket keeps its costliest position and its latest" {
   expect memo.get(0b0001, 0b0100).low == 2 and memo.get(0b1011, 0b0100).low == 3
 }
 
+test "what two probes show of a position is put together" {
+  var memo = Memo.new(1)
+  memo.put(1, 2, Known.of(4, 3, 9))
+  memo.put(1, 2, Known.of(8, 9, none))
+  memo.put(1, 2, Known.of(2, 1, 7))
+  expect memo.get(1, 2) == Known { low: 4, high: 8, cell: 9 }
+}
+
 type Few = u64 where it < 4
 
-test "a position gets what was last put for it, or nothing" (
-  puts: List<(Few, Few, Known)>,
+test "a position gets only bounds that were put for it, and at once the latest" (
+  puts: List<(Few, Few, Margin, Bar)>,
   size: Few,
 ) {
-  var memo = Memo.new(Int(size) + 1), latest = Map<(u64, u64), Known>()
-  for (own, enemy, known) in puts {
+  var memo = Memo.new(Int(size) + 1), shown = Map<(u64, u64), List<Known>>()
+  for (own, enemy, bound, bar) in puts {
+    known = Known.of(bound, bar, none)
     memo.put(own, enemy, known)
-    latest[(own, enemy)] = known
-    expect memo.get(own, enemy) == known
-    for (other_own, other_enemy), expected in latest {
-      expect [expected, Known {}].has(memo.get(other_own, other_enemy))
+    shown.get_or_insert((own, enemy), [Known {}]).push(known)
+    expect memo.get(own, enemy).low >= known.low and memo.get(own, enemy).high <= known.high
+    for (other_own, other_enemy), all in shown {
+      found = memo.get(other_own, other_enemy)
+      expect all.any(it => it.low == found.low) and all.any(it => it.high == found.high)
     }
   }
 }

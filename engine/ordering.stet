@@ -11,11 +11,11 @@ import ./rays { placements }
 import ./regions
 
 // With this many empty cells, the network saves more than it costs.
-pub const judged_cells = 12
+pub const judged_cells = 11
 
 // With this many, so does looking ahead. It goes a move deeper for every two more, up to a depth
 // that still takes only a moment.
-const lookahead_cells = 14
+const lookahead_cells = 17
 const deepest_look = 6
 
 // A move's estimate only has to be sharp when it's this near the bar.

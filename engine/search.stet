@@ -1,38 +1,58 @@
-// An exact search to the end of the game. Margins here are always those of `own`, the side to move.
-import ./children { Child, promote_best, push_all }
-import ./flips { flips, placements }
-import ./grid { Cell, Cells, first, only }
-import ./memo { Known, Memo }
-import ./ordering
-import ./permanent { Shape }
+// An exact search to the end of the game, on several threads.
+//
+// It goes in rounds. In each, the workers search separate branches for a fixed number of positions,
+// and read a memo that's only changed between rounds. So the same call always does the same work.
+import parallel
+import ./children { Child }
+import ./grid { Cell, Cells }
 import ./last_cells
 import ./lookahead { Lookahead }
-import ./margins { final_margin, no_margin }
+import ./margins { Bar, Margin }
+import ./memo { Entry, Memo }
+import ./ordering
+import ./permanent { Shape }
+import ./planner
+import ./probes { Probe }
 import ./pruning { Pruner }
+import ./worker { Job, Worker }
 
-// With this many empty cells, it pays to look up where every move leads before searching any.
-const recall_cells = 9
+// Rounds grow with a search, since each ends with a wait for the slowest thread. But work on a
+// branch that's no longer needed only stops between rounds, so they stay a small part of it.
+const round_divisor = 800
+const longest_round = 50_000
+
+// With fewer empty cells, a search is over before threads would help.
+const threaded_cells = 11
+
+// A worker's own memo has to stay in its core's cache, and the shared one gains little past this.
+const worker_buckets = 16384
+const shared_shift = 5
+
+pub type WorkerCount = Int where it >= 1
 
 pub type Search {
-  pub readonly pruner: Pruner,
-  options: Options,
-  ahead: Lookahead = Lookahead.new(),
+  shape: Shape,
+  max_positions: Int?,
+  shared: Memo,
+  workers: List<Worker>,
 
-  // The children of each position on the line that's being searched.
-  stack: List<Child> = [],
+  // How many positions each worker searches in a round, at the least.
+  shortest_round: Int = 5000,
 }
 
 pub data Options {
-  // The most memory to use for remembering positions. Small endings take less, and 0 takes one
   // bucket.
   memory_bytes: Size = 64 << 20,
 
-  // Turning this off changes how long a search takes, and never its margin.
   prune_with_permanent: Bool = true,
 
   // Gives up soon after searching this many positions. The work grows about 2.5 times with each
   // empty cell, so without a limit a search of an opening would never end.
   max_positions: Int? = none,
+
+  // How many threads a search may use. It's quickest with one for each idle core. The answers
+  // depend on this number, and never on the machine.
+  workers: WorkerCount = 4,
 }
 
 pub data TooManyPositions { max_positions: Int }
@@ -46,132 +66,101 @@ TooManyPositions is Shown {
 pub fn Search.new(board: Cells, empty_count: Int, options: Options) -> Search {
   require 0 <= empty_count <= 64
 
-  // Trees more than double with each empty cell, so this many buckets is seldom too many.
-  useful = 1 << min(max(empty_count - 3, 0), 48)
-  bucket_count = max(min(useful, options.memory_bytes / memo.bucket_bytes), 1)
-  pruner = Pruner {
-    shape: Shape.new(board),
-    is_on: options.prune_with_permanent,
-    memo: Memo.new(bucket_count),
-  }
+  (allowed, useful) = (options.memory_bytes / memo.bucket_bytes, 1 << min(empty_count, 48))
+  worker_count = if empty_count >= threaded_cells { options.workers } else { 1 }
+  own_buckets = max(min(min(useful >> 5, worker_buckets), allowed / 2 / worker_count), 1)
+  shared_buckets = max(min(useful >> shared_shift, allowed - own_buckets * worker_count), 1)
 
-  Search { pruner, options }
+  shape = Shape.new(board)
+  workers = List.filled_by(worker_count, _ => Worker {
+    pruner: Pruner { shape, is_on: options.prune_with_permanent, memo: Memo.new(own_buckets) },
+  })
+
+  Search { shape, max_positions: options.max_positions, shared: Memo.new(shared_buckets), workers }
 }
 
-pub fn Search.positions(self) -> Int { @pruner.positions + @ahead.positions }
+pub fn Search.positions(self) -> Int { @workers.sum(worker => worker.positions()) }
 
-// Returns the margin of perfect play, by moving the bar until the two bounds meet.
-pub fn Search.margin(edit self, own: Cells, enemy: Cells) -> Int {
-  var low = -64, high = 64, bar: Int = ordering.first_bar(edit @ahead, @pruner.shape, own, enemy)
-  while low < high {
-    bound = @probe(own, enemy, bar)
-    if bound > bar { (low, bar) = (bound, bound) } else { (high, bar) = (bound, bound - 1) }
+// Returns how many positions were settled by permanent discs alone.
+pub fn Search.cutoffs(self) -> Int { @workers.sum(worker => worker.pruner.cutoffs) }
+
+// Returns the margin of perfect play from each position, by moving its bar until two bounds meet.
+pub fn Search.margins(edit self, positions: [Child]) -> List<Int> {
+  var bars = @first_bars(positions), probes = positions.map(position => Probe { position })
+  var lows = List.filled(positions.size, -64), highs = List.filled(positions.size, 64)
+  while lows != highs {
+    @run_round(edit probes, bars)
+    for root, edit probe in probes {
+      bound = probe.bound else continue
+      if lows[root] == highs[root] { continue }
+      is_above = bound > bars[root]
+      if is_above { lows[root] = bound } else { highs[root] = bound }
+      if lows[root] == highs[root] { continue }
+      bars[root] = if is_above { bound } else { bound - 1 }
+      probe = Probe { position: positions[root] }
+    }
   }
 
-  low
+  lows
 }
 
-// Returns a placement that reaches the margin of perfect play. `own` has to have a placement.
-pub fn Search.best_cell(edit self, own: Cells, enemy: Cells, margin: Int) -> Cell {
-  cells = placements(own, enemy, @empty(own, enemy))
-  (bound, cell) = @probe_moves(own, enemy, cells, @pruner.memo.get(own, enemy).cell, margin - 1)
-  if bound != margin { panic("the best move reaches the margin of perfect play") }
-  cell
+// Returns a placement that reaches the margin of perfect play. The position has to have one.
+pub fn Search.best_cell(edit self, position: Child, margin: Margin) -> Cell {
+  known = @workers[0].recall(@shared, position)
+  if known.low == margin and known.cell is some(cell) { return cell }
+
+  var probes = [Probe { position }]
+  @workers[0].branch(@shared, edit probes[0], known.cell, margin - 1)
+  while probes[0].bound is none { @run_round(edit probes, [margin - 1]) }
+  if probes[0].bound != margin { panic("the best move reaches the margin of perfect play") }
+  probes[0].cell else panic("a probe that passes the bar has the move that did")
 }
 
-inline fn Search.empty(self, own: Cells, enemy: Cells) -> Cells {
-  @pruner.shape.board & ~(own | enemy)
+fn Search.first_bars(edit self, positions: [Child]) -> List<Bar> {
+  shape = @shape
+  parallel.map(positions, position => {
+    var ahead = Lookahead.new()
+    ordering.first_bar(edit ahead, shape, position.own, position.enemy)
+  })
 }
 
-inline fn Search.probe_move(edit self, own: Cells, enemy: Cells, cell: Cell, bar: Int) -> Int {
-  flipped = flips(own, enemy, cell)
-  -@probe(enemy ^ flipped, own | flipped | only(cell), -bar - 1)
+fn Search.run_round(edit self, edit probes: [Probe], bars: [Bar]) {
+  share = @share_of_round(probes)
+  picks = planner.pick(probes, bars, @shape.board, @workers.size)
+  busy_count = min(picks.size, @workers.size)
+  for at, pick in take picks {
+    probe = probes[pick.root].lend(pick.path)
+    @workers[at % busy_count].jobs.push(Job {
+      root: pick.root,
+      path: pick.path,
+      bar: pick.bar,
+      probe,
+    })
+  }
+
+  shared = @shared
+  @workers[..busy_count].parallel_each((_, edit worker) => worker.work(shared, share))
+
+  for edit worker in @workers[..busy_count] {
+    while worker.jobs.pop() is some(job) {
+      probes[job.root].restore(job.path, job.probe, bars[job.root], edit worker.learned)
+    }
+
+    for entry in worker.learned { @shared.prefetch(entry.own, entry.enemy) }
+    for entry in worker.learned { @shared.learn(entry) }
+    worker.learned.clear()
+  }
 }
 
-simd fn Search.probe(edit self, own: Cells, enemy: Cells, bar: Int) -> Int {
-  empty = @empty(own, enemy)
-  if empty.count_ones() <= last_cells.most_cells {
-    return last_cells.probe(edit @pruner, own, enemy, bar)
-  }
+fn Search.share_of_round(self, probes: [Probe]) -> Int {
+  usual = (@positions() / round_divisor).clamp(@shortest_round, longest_round)
+  max_positions = @max_positions else return usual
+  is_brief = probes.all(probe => {
+    (@shape.board & ~(probe.position.own | probe.position.enemy)).count_ones()
+      <= last_cells.most_cells
+  })
 
-  if @options.max_positions is some(max_positions) and @positions() >= max_positions {
-    fail TooManyPositions { max_positions }
-  }
-
-  @pruner.positions += 1
-  @pruner.memo.prefetch(own, enemy)
-  if @pruner.cutoff(own, enemy, bar) is some(ceiling) { return ceiling }
-
-  cells = placements(own, enemy, empty)
-  if cells == 0 {
-    if placements(enemy, own, empty) == 0 { return final_margin(own, enemy) }
-
-    // allow(may-not-terminate): Each call fills a cell, or passes to a side that can.
-    return -@probe(enemy, own, -bar - 1)
-  }
-
-  known = @pruner.memo.get(own, enemy)
-  if known.low > bar { return known.low }
-  if known.high <= bar { return known.high }
-  if empty.count_ones() >= recall_cells and @recall_move(own, enemy, cells, bar) is some(bound) {
-    return bound
-  }
-
-  (bound, cell) = @probe_moves(own, enemy, cells, known.cell, bar)
-  learned = if bound > bar {
-    Known { ..known, low: i8(bound), cell: u8(cell) }
-  } else {
-    Known { ..known, high: i8(bound) }
-  }
-
-  @pruner.memo.put(own, enemy, learned)
-  bound
-}
-
-// Returns a bound above the bar, if a move leads to a position that's already known to give one.
-inline fn Search.recall_move(self, own: Cells, enemy: Cells, cells: Cells, bar: Int) -> Int? {
-  var remaining = cells
-  while remaining != 0 {
-    cell = first(remaining)
-    remaining &= remaining - 1
-    flipped = flips(own, enemy, cell)
-    bound = -Int(@pruner.memo.get(enemy ^ flipped, own | flipped | only(cell)).high)
-    if bound > bar { return bound }
-  }
-
-  none
-}
-
-// Tries the cells until one beats the bar, and returns the best bound with the cell that gave it.
-inline fn Search.probe_moves(
-  edit self,
-  own: Cells,
-  enemy: Cells,
-  cells: Cells,
-  favorite: u8?,
-  bar: Int,
-) -> (Int, Cell) {
-  var best = no_margin, best_cell = first(cells), others = cells
-  if favorite is some(cell) {
-    (best, best_cell) = (@probe_move(own, enemy, cell, bar), cell)
-    if best > bar { return (best, best_cell) }
-    others ^= only(cell)
-  }
-
-  (start, parent) = (@stack.size, Child { own, enemy, moves: others })
-  push_all(edit @stack, @pruner.shape.board, parent)
-  if others.count_ones() > 1 {
-    ordering.weigh(edit @stack[start..], edit @ahead, @pruner.shape, parent, bar)
-  }
-
-  for next in start..@stack.size {
-    promote_best(edit @stack[next..])
-    child = copy @stack[next]
-    bound = -@probe(child.own, child.enemy, -bar - 1)
-    if bound > best { (best, best_cell) = (bound, first(child.enemy & others)) }
-    if best > bar { break }
-  }
-
-  @stack.truncate(start)
-  (best, best_cell)
+  if is_brief { return usual }
+  if @positions() >= max_positions { fail TooManyPositions { max_positions } }
+  min(max_positions - @positions(), usual)
 }

@@ -1,12 +1,22 @@
 import ../tests/plain { scattered }
+import ../tests/samples { child_of }
+import ./rays
+
+fn Search.probe(edit self, position: Child, bar: Bar) -> Int {
+  var probes = [Probe { position }]
+  loop {
+    if probes[0].bound is some(bound) { return bound }
+    @run_round(edit probes, [bar])
+  }
+}
 
 // The bars go in an arbitrary order, so that later probes meet what earlier ones left in the memo.
 test "every probe gives a true bound on the plain margin" (seed: u64, empties: u8, bars: [u8; 12]) {
   game = scattered(seed, empties % 11)
-  (own, enemy, margin) = (game.cells_with(:own), game.cells_with(:enemy), game.margin())
+  margin = game.margin()
   var search = Search.new(~game.cells_with(:hole), empties % 11, Options {})
   for bar in bars.map(byte => Int(byte) % 130 - 65) + [margin, margin - 1] {
-    bound = search.probe(own, enemy, bar)
+    bound = search.probe(child_of(game), bar)
     expect if bound > bar { margin >= bound } else { margin <= bound }
   }
 }
@@ -15,6 +25,41 @@ test "permanent discs settle a lost position without trying a move" {
   // The enemy has the top five rows, and there are discs of both sides in the sixth.
   (own, enemy) = (u64(0x55) << 40, (u64(0xaa) << 40) | 0xff_ffff_ffff)
   var search = Search.new(u64.max_value(), 16, Options {})
-  expect search.probe(own, enemy, 0) <= 64 - 2 * 40
-  expect search.positions() == 1 and search.pruner.cutoffs == 1
+  moves = rays.placements(own, enemy, ~(own | enemy))
+  expect search.probe(Child { own, enemy, moves }, 0) <= 64 - 2 * 40
+  expect search.positions() == 1 and search.cutoffs() == 1
+}
+
+// Short rounds make the workers stop, split and take over each other's branches all the time.
+fn hurried(game: plain.Game, workers: Int, round: Int, memory_bytes: Size) -> Search {
+  empties = game.cells_with(:empty).count_ones()
+  search = Search.new(~game.cells_with(:hole), empties, Options { workers, memory_bytes })
+  Search { ..search, shortest_round: round }
+}
+
+test "workers that share a search find what one finds alone" (
+  seed: u64,
+  empties: u8,
+  workers: u8,
+  round: u8,
+  memory_bytes: u16,
+) {
+  game = scattered(seed, 11 + empties % 3)
+  positions = [child_of(game), child_of(game.passed())]
+  var alone = hurried(game, 1, longest_round, 1 << 20)
+  var shared = hurried(game, 2 + Int(workers) % 7, 1 + Int(round), memory_bytes)
+  margins = alone.margins(positions)
+  expect shared.margins(positions) == margins
+
+  if positions[0].moves != 0 {
+    cell = shared.best_cell(positions[0], margins[0])
+    expect alone.margins([child_of(game.placed(cell))]) == [-margins[0]]
+  }
+}
+
+test "every worker takes part in an ending that has the plain margin" {
+  game = scattered(0, 13)
+  var search = hurried(game, 4, 100, 1 << 20)
+  expect search.margins([child_of(game)]) == [game.margin()]
+  expect search.workers.all(worker => worker.positions() > 0)
 }

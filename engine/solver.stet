@@ -1,4 +1,5 @@
 // Solves endings, and reports what the search found as moves and margins.
+import ./children { Child }
 import ./grid { Cells }
 import ./position { Move, Position }
 import ./search { Options, Search }
@@ -24,7 +25,7 @@ pub data ScoredMove { move: Move, margin: Int }
 
 pub fn solve(start: Position, options: Options = Options {}) -> Solution {
   var search = search_for(start, options), position = start, moves = List<Move>()
-  margin = margin_of(edit search, start)
+  margin = search.margins([seen(start)])[0]
   while not position.is_over() {
     move =
       best_move(edit search, position, if position.turn == start.turn { margin } else { -margin })
@@ -37,17 +38,16 @@ pub fn solve(start: Position, options: Options = Options {}) -> Solution {
     moves,
     permanent: start.permanent(),
     positions_searched: search.positions(),
-    permanent_cutoffs: search.pruner.cutoffs,
+    permanent_cutoffs: search.cutoffs(),
   }
 }
 
 // Moves with equal margins stay in the order of their cells.
 pub fn score_moves(position: Position, options: Options = Options {}) -> List<ScoredMove> {
-  var search = search_for(position, options), scored = List<ScoredMove>()
-  for move in position.moves() {
-    scored.push(ScoredMove { move, margin: -margin_of(edit search, played(position, move)) })
-  }
-
+  var search = search_for(position, options)
+  moves = position.moves()
+  margins = search.margins(moves.map(move => seen(played(position, move))))
+  scored = List.filled_by(moves.size, at => ScoredMove { move: moves[at], margin: -margins[at] })
   scored.sorted_by(entry => -entry.margin)
 }
 
@@ -55,15 +55,15 @@ fn search_for(position: Position, options: Options) -> Search {
   Search.new(position.board, position.empty().count_ones(), options)
 }
 
-fn margin_of(edit search: Search, position: Position) -> Int {
-  search.margin(position.discs(position.turn), position.discs(position.turn.other()))
+// Returns the position as the player to move sees it.
+fn seen(position: Position) -> Child {
+  (own, enemy) = (position.discs(position.turn), position.discs(position.turn.other()))
+  Child { own, enemy, moves: position.placements(position.turn) }
 }
 
 fn best_move(edit search: Search, position: Position, margin: Int) -> Move {
   if position.placements(position.turn) == 0 { return :pass }
-  :place(
-    search.best_cell(position.discs(position.turn), position.discs(position.turn.other()), margin)
-  )
+  :place(search.best_cell(seen(position), margin))
 }
 
 fn played(position: Position, move: Move) -> Position {

@@ -1,4 +1,5 @@
 // Positions that several tests use.
+import ../engine/children { Child }
 import ../engine/position { Position, Side }
 import ./plain { Game }
 
@@ -17,4 +18,12 @@ pub fn game_of(position: Position) -> Game {
   }
 
   game
+}
+
+pub fn child_of(game: Game) -> Child {
+  Child {
+    own: game.cells_with(:own),
+    enemy: game.cells_with(:enemy),
+    moves: plain.mask(game.placements()),
+  }
 }

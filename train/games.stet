@@ -52,8 +52,9 @@ pub fn play(seed: u64) -> List<Sample> {
     game.play_well(2)
   }
 
-  var search = Search.new(game.shape.board, min(game.empties(), solved_empties), Options {})
-  var margin = search.margin(game.own, game.enemy)
+  var search =
+    Search.new(game.shape.board, min(game.empties(), solved_empties), Options { workers: 1 })
+  var margin = search.margins([game.position()])[0]
   for at in reverse 0..samples.size { (samples[at].margin, margin) = (i8(margin), -margin) }
   samples
 }
@@ -81,6 +82,8 @@ fn Game.empties(self) -> Int { @empty().count_ones() }
 
 fn Game.moves(self) -> Cells { placements(@own, @enemy, @empty()) }
 
+fn Game.position(self) -> Child { Child { own: @own, enemy: @enemy, moves: @moves() } }
+
 fn Game.is_over(self) -> Bool { @moves() | placements(@enemy, @own, @empty()) == 0 }
 
 simd fn Game.sample(self) -> Sample {
@@ -102,7 +105,7 @@ simd fn Game.play_any(edit self, edit rng: random.Rng) {
 }
 
 simd fn Game.play_well(edit self, depth: Size) {
-  parent = Child { own: @own, enemy: @enemy, moves: @moves() }
+  parent = @position()
   var children = List<Child>(), ahead = Lookahead.new()
   push_all(edit children, @shape.board, parent)
   judge(edit children, @shape, parent)

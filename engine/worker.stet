@@ -1,0 +1,129 @@
+// One thread's part of a search. It goes depth first, until it has done its share of a round.
+import ./children { Child, promote_best, push_all }
+import ./grid { has }
+import ./last_cells
+import ./lookahead { Lookahead }
+import ./margins { Bar, Margin, final_margin, opposite }
+import ./memo { Entry, Known, Memo }
+import ./ordering
+import ./probes { Probe }
+import ./pruning { Pruner }
+import ./rays { placements }
+
+// Judging a position for the lookahead takes as long as searching about this many.
+const lookahead_cost = 3
+
+// A branch that's been lent to a worker, from the probe of a given number.
+pub data Job { root: Size, path: List<u8>, bar: Bar, probe: Probe }
+
+pub data Worker {
+  pruner: Pruner,
+  ahead: Lookahead = Lookahead.new(),
+
+  // The most urgent job is first. Those that the round leaves no time for go back untouched.
+  jobs: List<Job> = [],
+
+  // What it has found out in this round, for the memo that all the workers read.
+  learned: List<Entry> = [],
+
+  // Scratch space for a position's moves.
+  children: List<Child> = [],
+}
+
+pub fn Worker.positions(self) -> Int { @pruner.positions + @ahead.positions }
+
+inline fn Worker.effort(self) -> Int { @pruner.positions + lookahead_cost * @ahead.positions }
+
+// Works on its jobs until they're done, or it has searched about this many positions.
+pub fn Worker.work(edit self, shared: Memo, positions: Int) {
+  limit = @effort() + positions
+  var jobs = replace(edit @jobs, [])
+  for edit job in jobs { @advance(shared, edit job.probe, job.bar, limit) }
+  @jobs = jobs
+}
+
+simd fn Worker.advance(edit self, shared: Memo, edit probe: Probe, bar: Bar, limit: Int) {
+  Child { own, enemy, .. } = copy probe.position
+  empties = (@pruner.shape.board & ~(own | enemy)).count_ones()
+  if probe.branches.is_empty() {
+    if empties <= last_cells.most_cells {
+      probe.bound = last_cells.probe(edit @pruner, own, enemy, bar)
+      return
+    }
+
+    if @effort() >= limit { return }
+    @open(shared, edit probe, bar)
+    if probe.bound is not none { return }
+  }
+
+  for edit branch in probe.branches {
+    // allow(may-not-terminate): Each call fills a cell, or passes to a side that can.
+    if branch.bound is none { @advance(shared, edit branch, opposite(bar), limit) }
+    bound = branch.bound else return
+    if -bound > bar { break }
+  }
+
+  entry = probe.conclude(bar) else panic("a branch passed the bar, or all have been answered")
+  @pruner.memo.learn(entry)
+  @learned.push(entry)
+}
+
+// Answers a new probe if that needs no search, and otherwise gives it its branches.
+inline fn Worker.open(edit self, shared: Memo, edit probe: Probe, bar: Bar) {
+  Child { own, enemy, moves, .. } = copy probe.position
+  @pruner.positions += 1
+  known = @recall(shared, probe.position)
+  probe.bound = known.bound(bar) else @pruner.cutoff(own, enemy, bar)
+  if probe.bound is not none { return }
+
+  if moves != 0 { return @branch(shared, edit probe, known.cell, bar) }
+  replies = placements(enemy, own, @pruner.shape.board & ~(own | enemy))
+  if replies == 0 {
+    probe.bound = final_margin(own, enemy)
+  } else {
+    probe.branches.push(Probe { position: Child { own: enemy, enemy: own, moves: replies } })
+  }
+}
+
+// Gives a probe a branch for each placement, with the favorite first. But if one leads to a
+// position that's already known to pass the bar, that's the answer.
+pub simd fn Worker.branch(edit self, shared: Memo, edit probe: Probe, favorite: u8?, bar: Bar) {
+  parent = copy probe.position
+  @children.clear()
+  push_all(edit @children, @pruner.shape.board, parent)
+  for child in @children {
+    @pruner.memo.prefetch(child.own, child.enemy)
+    if @is_shared(child) { shared.prefetch(child.own, child.enemy) }
+  }
+
+  for child in @children {
+    bound = -Int(@recall(shared, child).high)
+    if bound > bar {
+      (probe.bound, probe.cell) = (bound, grid.first(child.enemy & parent.moves))
+      return
+    }
+  }
+
+  if @children.size > 1 {
+    ordering.weigh(edit @children, edit @ahead, @pruner.shape, parent, bar)
+  }
+
+  if favorite is some(cell) {
+    for edit child in @children {
+      if has(child.enemy, cell) { child.promise = i32.max_value() }
+    }
+  }
+
+  for next in 0..@children.size - 1 { promote_best(edit @children[next..]) }
+  probe.branches = @children.map(child => Probe { position: child })
+}
+
+pub inline fn Worker.recall(self, shared: Memo, position: Child) -> Known {
+  known = @pruner.memo.get(position.own, position.enemy)
+  if @is_shared(position) { known.joined(shared.get(position.own, position.enemy)) } else { known }
+}
+
+// The last cells are searched too often to be worth sharing.
+inline fn Worker.is_shared(self, position: Child) -> Bool {
+  (@pruner.shape.board & ~(position.own | position.enemy)).count_ones() > last_cells.most_cells
+}
