@@ -3,7 +3,7 @@ import ./features { count_kinds }
 import ./grid { Cells, each_cell, has }
 import ./network
 import ./permanent { Shape }
-import ./rays { flips, placements }
+import ./rays { Rays, placements }
 import ./rows { one_each, row }
 
 // A position after a move, as the side that's then to move sees it.
@@ -25,7 +25,7 @@ pub inline fn push_all(edit children: List<Child>, board: Cells, parent: Child) 
   var waiting = parent.moves
   while waiting != 0 {
     discs = one_each(waiting)
-    flipped = row(k => flips(own, enemy, discs[k]))
+    flipped = Rays.new(discs).flips(own, enemy)
     (next_own, next_enemy) = (row(k => enemy ^ flipped[k]), row(k => own | flipped[k] | discs[k]))
     moves = row(k => placements(next_own[k], next_enemy[k], board ^ (own | enemy | discs[k])))
     for k in 0..min(waiting.count_ones(), 8) {

@@ -3,36 +3,32 @@
 // Each of the cells keeps one lane of a row, so a position makes and weighs all of its moves at
 // once.
 import ./grid { Cells, spread }
-import ./last_two
+import ./last_three
 import ./margins { Bar, Margin, final_margin, no_margin, opposite }
-import ./memo { Entry, Known }
 import ./pruning { Pruner }
-import ./rays { flips, placements }
+import ./rays { Rays, placements }
 import ./rows { Lane, Row, lanes_where, least, one_each, row }
 
 pub const most_cells = 8
 
-// With this many, a position is worth remembering.
-const remembered_cells = 6
-
 // With this few, weighing the moves costs more than it saves.
-const few_cells = 4
+const few_cells = 5
 
 // It's above the cost of any move.
 const no_move: u64 = 1 << 16
 
 // A disc for each of the cells, and the region that it was in at the start.
-type Lanes { discs: Row, regions: Row }
+type Lanes { discs: Row, rays: Rays, regions: Row }
 
 // Returns a bound on the margin of `own`, who is to move, with at most `most_cells` empty cells.
-pub inline fn probe(edit pruner: Pruner, own: Cells, enemy: Cells, bar: Bar) -> Margin {
+pub simd fn probe(edit pruner: Pruner, own: Cells, enemy: Cells, bar: Bar) -> Margin {
   empty = pruner.shape.board & ~(own | enemy)
   discs = one_each(empty)
 
   // Three steps nearly always cover a region, and a miss only changes the order of the moves.
   var regions = discs
   for _ in 0..3 { regions = row(k => spread(regions[k]) & empty) }
-  Lanes { discs, regions }.probe(edit pruner, own, enemy, empty, bar)
+  Lanes { discs, rays: Rays.new(discs), regions }.probe(edit pruner, own, enemy, empty, bar)
 }
 
 inline fn Lanes.probe(
@@ -43,10 +39,8 @@ inline fn Lanes.probe(
   empty: Cells,
   bar: Bar,
 ) -> Margin {
-  if empty.count_ones() >= remembered_cells {
+  if empty.count_ones() > few_cells {
     @probe_remembered(edit pruner, own, enemy, empty, bar)
-  } else if empty.count_ones() > few_cells {
-    @probe_weighed(edit pruner, own, enemy, empty, bar)
   } else {
     @probe_few(edit pruner, own, enemy, empty, bar)
   }
@@ -60,18 +54,17 @@ simd fn Lanes.probe_remembered(
   empty: Cells,
   bar: Bar,
 ) -> Margin {
-  if pruner.memo.get(own, enemy).bound(bar) is some(bound) {
-    pruner.positions += 1
-    return bound
-  }
-
+  pruner.positions += 1
+  (low, high) = pruner.recent.get(own, enemy)
+  if low > bar { return low }
+  if high <= bar { return high }
   bound = @probe_weighed(edit pruner, own, enemy, empty, bar)
-  pruner.memo.learn(Entry { own, enemy, known: Known.of(bound, bar, none) })
+  pruner.recent.put(own, enemy, bound, bar)
   bound
 }
 
 // Starts with the move that leaves the fewest replies, and favors corners and odd regions.
-simd fn Lanes.probe_weighed(
+inline fn Lanes.probe_weighed(
   self,
   edit pruner: Pruner,
   own: Cells,
@@ -79,7 +72,6 @@ simd fn Lanes.probe_weighed(
   empty: Cells,
   bar: Bar,
 ) -> Margin {
-  pruner.positions += 1
   if pruner.cutoff(own, enemy, bar) is some(ceiling) { return ceiling }
 
   flipped = @flips(own, enemy, empty)
@@ -137,9 +129,9 @@ simd fn Lanes.probe_few(
     lane = untried.trailing_zeros() % 8
     (next_own, next_enemy) = (enemy ^ flipped[lane], own | flipped[lane] | @discs[lane])
     rest = empty ^ @discs[lane]
-    bound = if empty.count_ones() == 3 {
+    bound = if empty.count_ones() == 4 {
       pruner.positions += 1
-      -last_two.margin(next_own, next_enemy, rest)
+      -last_three.probe(next_own, next_enemy, rest, opposite(bar))
     } else {
       -@probe_few(edit pruner, next_own, next_enemy, rest, opposite(bar))
     }
@@ -166,7 +158,7 @@ inline fn Lanes.probe_pass(
 
 // A lane whose cell has been filled gets no flips.
 inline fn Lanes.flips(self, own: Cells, enemy: Cells, empty: Cells) -> Row {
-  flipped = row(k => flips(own, enemy, @discs[k]))
+  flipped = @rays.flips(own, enemy)
   row(k => if @discs[k] & empty != 0 { flipped[k] } else { 0 })
 }
 

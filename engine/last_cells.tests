@@ -1,5 +1,6 @@
 import ../tests/plain { scattered }
 import ./permanent { Shape }
+import ./recent
 
 test "every probe gives a true bound on the plain margin" (seed: u64, empties: u8, any_bar: Bar) {
   game = scattered(seed, empties % 9)
@@ -7,7 +8,7 @@ test "every probe gives a true bound on the plain margin" (seed: u64, empties: u
   var pruner = Pruner {
     shape: Shape.new(~game.cells_with(:hole)),
     is_on: true,
-    memo: memo.Memo.new(4),
+    recent: recent.Recent.new(4),
   }
 
   for bar in [any_bar, margin, margin - 1] {

@@ -67,9 +67,12 @@ pub inline fn Memo.learn(edit self, entry: Entry) {
   }
 }
 
-inline fn Memo.slot(self, own: Cells, enemy: Cells) -> Int {
+inline fn Memo.slot(self, own: Cells, enemy: Cells) -> Int { index_of(own, enemy, @buckets.size) }
+
+// Hashes a position to an index below `size`.
+pub inline fn index_of(own: Cells, enemy: Cells, size: Size) -> Int {
   mixed = own ^ (enemy *% 0xc2b2_ae3d_27d4_eb4f).swap_bytes()
-  Int((mixed *% 0x9e37_79b9_7f4a_7c15).mul_high(u64(@buckets.size)))
+  Int((mixed *% 0x9e37_79b9_7f4a_7c15).mul_high(u64(size)))
 }
 
 inline fn Entry.is_for(self, own: Cells, enemy: Cells) -> Bool { (@own == own) & (@enemy == enemy) }

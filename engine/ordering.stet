@@ -11,7 +11,7 @@ import ./rays { placements }
 import ./regions
 
 // With this many empty cells, the network saves more than it costs.
-pub const judged_cells = 11
+pub const judged_cells = 12
 
 // With this many, so does looking ahead. It goes a move deeper for every two more, up to a depth
 // that still takes only a moment.

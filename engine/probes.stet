@@ -17,6 +17,11 @@ pub data Probe {
   cell: Cell? = none,
 }
 
+// Answers a probe with a bound above its bar, which the placement that leads to `child` gives.
+pub inline fn Probe.pass_by(edit self, child: Child, bound: Margin) {
+  (@bound, @cell) = (bound, first(child.enemy & @position.moves))
+}
+
 // Answers a probe that's under way, if its branches' answers are enough, and returns what it
 // showed.
 pub inline fn Probe.conclude(edit self, bar: Bar) -> Entry? {

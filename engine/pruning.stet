@@ -1,13 +1,13 @@
-// Settles positions by their permanent discs or by the memo, and keeps a search's counts.
+// Settles positions by their permanent discs, and keeps a search's counts.
 import ./grid { Cells }
 import ./margins { Bar, Margin, margin_ceiling }
-import ./memo { Memo }
 import ./permanent { Shape }
+import ./recent { Recent }
 
 pub data Pruner {
   shape: Shape,
   is_on: Bool,
-  memo: Memo,
+  recent: Recent,
   positions: Int = 0,
 
   // How many positions were settled by permanent discs alone.

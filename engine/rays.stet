@@ -2,7 +2,8 @@
 //
 // A ray is the cells from a placed disc to the edge. A parallel prefix hides all that's past its
 // first cell without an enemy disc, and what's left flips if that cell has an own disc.
-import ./grid { Axis, Cell, Cells }
+import ./grid { Cells }
+import ./rows { Row, row }
 
 pub type Step = u64 where it <= 9
 
@@ -22,28 +23,55 @@ const from_last: [Cells; 4] = [
   0x7f00_0000_0000_0000, 0x0080_8080_8080_8080, 0x0102_0408_1020_4000, 0x0040_2010_0804_0201,
 ]
 
-// Returns the enemy discs that `disc` would turn over. If there's no disc, the answer is arbitrary.
-pub inline fn flips(own: Cells, enemy: Cells, disc: Cells) -> Cells {
-  above = disc.leading_zeros() & 63
-  var taken: Cells = 0
+// The rays of a disc in each lane, by axis. A lane without a disc gets arbitrary ones.
+pub data Rays { ahead: [Row; 4], behind: [Row; 4] }
+
+pub inline fn Rays.new(discs: Row) -> Rays {
+  var ahead = [[u64(0); 8]; 4], behind = [[u64(0); 8]; 4]
   for axis in 0..4 {
-    (ahead, behind) = (from_first[axis] <<% (above ^ 63), from_last[axis] >> above)
-    taken |= trapped(own, enemy & flippable[axis], ahead, behind, steps[axis])
+    ahead[axis] = row(k => from_first[axis] <<% ((discs[k].leading_zeros() & 63) ^ 63))
+    behind[axis] = row(k => from_last[axis] >> (discs[k].leading_zeros() & 63))
   }
 
-  taken & enemy
+  Rays { ahead, behind }
+}
+
+// Returns the enemy discs that each lane's disc would turn over.
+pub inline fn Rays.flips(self, own: Cells, enemy: Cells) -> Row {
+  var ahead = [u64(0); 8], behind = [u64(0); 8]
+  for axis in 0..4 {
+    (through, step) = (enemy & flippable[axis], steps[axis])
+    ahead = row(k => with_trapped(ahead[k], run_ahead(through, @ahead[axis][k], step), own))
+    behind = row(k => with_trapped(behind[k], run_behind(through, @behind[axis][k], step), own))
+  }
+
+  row(k => (ahead[k] | behind[k]) & enemy)
 }
 
 // Returns the trapped discs on the two rays of one axis, with the own discs that trap them.
 pub inline fn trapped(own: Cells, enemy: Cells, ahead: Cells, behind: Cells, step: Step) -> Cells {
-  (one, two, three) = (Int(step), Int(2 * step), Int(3 * step))
-  (stops_ahead, stops_behind) = (ahead & ~enemy, behind & ~enemy)
-  past_ahead = (stops_ahead <<% one) | (stops_ahead <<% two) | (stops_ahead <<% three)
-  past_behind = (stops_behind >> one) | (stops_behind >> two) | (stops_behind >> three)
-  run_ahead = ahead & ~(past_ahead | (past_ahead <<% three))
-  run_behind = behind & ~(past_behind | (past_behind >> three))
-  (if run_ahead & own != 0 { run_ahead } else { 0 })
-    | (if run_behind & own != 0 { run_behind } else { 0 })
+  with_trapped(
+    with_trapped(0, run_ahead(enemy, ahead, step), own),
+    run_behind(enemy, behind, step),
+    own,
+  )
+}
+
+inline fn with_trapped(found: Cells, run: Cells, own: Cells) -> Cells {
+  if run & own != 0 { found | run } else { found }
+}
+
+// Returns a ray's cells up to and including the first without an enemy disc.
+inline fn run_ahead(enemy: Cells, ray: Cells, step: Step) -> Cells {
+  stops = ray & ~enemy
+  past = (stops <<% Int(step)) | (stops <<% Int(2 * step)) | (stops <<% Int(3 * step))
+  ray & ~(past | (past <<% Int(3 * step)))
+}
+
+inline fn run_behind(enemy: Cells, ray: Cells, step: Step) -> Cells {
+  stops = ray & ~enemy
+  past = (stops >> Int(step)) | (stops >> Int(2 * step)) | (stops >> Int(3 * step))
+  ray & ~(past | (past >> Int(3 * step)))
 }
 
 // Returns the empty cells on which a disc would turn something over.

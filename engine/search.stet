@@ -14,6 +14,7 @@ import ./permanent { Shape }
 import ./planner
 import ./probes { Probe }
 import ./pruning { Pruner }
+import ./recent { Recent }
 import ./worker { Job, Worker }
 
 // Rounds grow with a search, since each ends with a wait for the slowest thread. But work on a
@@ -24,9 +25,8 @@ const longest_round = 50_000
 // With fewer empty cells, a search is over before threads would help.
 const threaded_cells = 11
 
-// A worker's own memo has to stay in its core's cache, and the shared one gains little past this.
-const worker_buckets = 16384
-const shared_shift = 5
+// A worker's own memory has to stay in its core's cache.
+const most_recent = 4096
 
 pub type WorkerCount = Int where it >= 1
 
@@ -41,17 +41,19 @@ pub type Search {
 }
 
 pub data Options {
-  // bucket.
+  // The most memory to use for remembering positions. Small endings take less, and 0 takes a few
+  // dozen bytes for each worker.
   memory_bytes: Size = 64 << 20,
 
+  // Turning this off changes how long a search takes, and never its margin.
   prune_with_permanent: Bool = true,
 
   // Gives up soon after searching this many positions. The work grows about 2.5 times with each
   // empty cell, so without a limit a search of an opening would never end.
   max_positions: Int? = none,
 
-  // How many threads a search may use. It's quickest with one for each idle core. The answers
-  // depend on this number, and never on the machine.
+  // How many threads a search may use. It's quickest with one for each idle core. It never changes
+  // a margin, but the counts and the choice among equal moves depend on it, and not on the machine.
   workers: WorkerCount = 4,
 }
 
@@ -66,17 +68,20 @@ TooManyPositions is Shown {
 pub fn Search.new(board: Cells, empty_count: Int, options: Options) -> Search {
   require 0 <= empty_count <= 64
 
-  (allowed, useful) = (options.memory_bytes / memo.bucket_bytes, 1 << min(empty_count, 48))
+  // Trees more than double with each empty cell, and larger tables than these would save little.
+  scale = 1 << min(empty_count, 48)
   worker_count = if empty_count >= threaded_cells { options.workers } else { 1 }
-  own_buckets = max(min(min(useful >> 5, worker_buckets), allowed / 2 / worker_count), 1)
-  shared_buckets = max(min(useful >> shared_shift, allowed - own_buckets * worker_count), 1)
+  allowed_slots = options.memory_bytes / 2 / worker_count / recent.slot_bytes
+  slot_count = max(min(min(scale >> 4, most_recent), allowed_slots), 1)
+  bytes_left = options.memory_bytes - worker_count * slot_count * recent.slot_bytes
+  bucket_count = max(min(scale >> 5, bytes_left / memo.bucket_bytes), 1)
 
   shape = Shape.new(board)
   workers = List.filled_by(worker_count, _ => Worker {
-    pruner: Pruner { shape, is_on: options.prune_with_permanent, memo: Memo.new(own_buckets) },
+    pruner: Pruner { shape, is_on: options.prune_with_permanent, recent: Recent.new(slot_count) },
   })
 
-  Search { shape, max_positions: options.max_positions, shared: Memo.new(shared_buckets), workers }
+  Search { shape, max_positions: options.max_positions, shared: Memo.new(bucket_count), workers }
 }
 
 pub fn Search.positions(self) -> Int { @workers.sum(worker => worker.positions()) }
@@ -106,7 +111,7 @@ pub fn Search.margins(edit self, positions: [Child]) -> List<Int> {
 
 // Returns a placement that reaches the margin of perfect play. The position has to have one.
 pub fn Search.best_cell(edit self, position: Child, margin: Margin) -> Cell {
-  known = @workers[0].recall(@shared, position)
+  known = @shared.get(position.own, position.enemy)
   if known.low == margin and known.cell is some(cell) { return cell }
 
   var probes = [Probe { position }]
@@ -152,6 +157,7 @@ fn Search.run_round(edit self, edit probes: [Probe], bars: [Bar]) {
   }
 }
 
+// The last few cells of a game take no time, so they're searched even past the limit.
 fn Search.share_of_round(self, probes: [Probe]) -> Int {
   usual = (@positions() / round_divisor).clamp(@shortest_round, longest_round)
   max_positions = @max_positions else return usual

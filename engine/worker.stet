@@ -64,7 +64,7 @@ simd fn Worker.advance(edit self, shared: Memo, edit probe: Probe, bar: Bar, lim
   }
 
   entry = probe.conclude(bar) else panic("a branch passed the bar, or all have been answered")
-  @pruner.memo.learn(entry)
+  if probe.bound is some(bound) { @pruner.recent.put(own, enemy, bound, bar) }
   @learned.push(entry)
 }
 
@@ -72,7 +72,8 @@ simd fn Worker.advance(edit self, shared: Memo, edit probe: Probe, bar: Bar, lim
 inline fn Worker.open(edit self, shared: Memo, edit probe: Probe, bar: Bar) {
   Child { own, enemy, moves, .. } = copy probe.position
   @pruner.positions += 1
-  known = @recall(shared, probe.position)
+  (low, high) = @pruner.recent.get(own, enemy)
+  known = shared.get(own, enemy).joined(Known { low: i8(low), high: i8(high) })
   probe.bound = known.bound(bar) else @pruner.cutoff(own, enemy, bar)
   if probe.bound is not none { return }
 
@@ -91,16 +92,23 @@ pub simd fn Worker.branch(edit self, shared: Memo, edit probe: Probe, favorite: 
   parent = copy probe.position
   @children.clear()
   push_all(edit @children, @pruner.shape.board, parent)
-  for child in @children {
-    @pruner.memo.prefetch(child.own, child.enemy)
-    if @is_shared(child) { shared.prefetch(child.own, child.enemy) }
+
+  // The shared memo is slow to reach, and doesn't have the last cells.
+  empties = (@pruner.shape.board & ~(parent.own | parent.enemy)).count_ones()
+  is_shared = empties - 1 > last_cells.most_cells
+  if is_shared {
+    for child in @children { shared.prefetch(child.own, child.enemy) }
   }
 
   for child in @children {
-    bound = -Int(@recall(shared, child).high)
-    if bound > bar {
-      (probe.bound, probe.cell) = (bound, grid.first(child.enemy & parent.moves))
-      return
+    (_, high) = @pruner.recent.get(child.own, child.enemy)
+    if -high > bar { return probe.pass_by(child, -high) }
+  }
+
+  if is_shared {
+    for child in @children {
+      high = Int(shared.get(child.own, child.enemy).high)
+      if -high > bar { return probe.pass_by(child, -high) }
     }
   }
 
@@ -116,14 +124,4 @@ pub simd fn Worker.branch(edit self, shared: Memo, edit probe: Probe, favorite: 
 
   for next in 0..@children.size - 1 { promote_best(edit @children[next..]) }
   probe.branches = @children.map(child => Probe { position: child })
-}
-
-pub inline fn Worker.recall(self, shared: Memo, position: Child) -> Known {
-  known = @pruner.memo.get(position.own, position.enemy)
-  if @is_shared(position) { known.joined(shared.get(position.own, position.enemy)) } else { known }
-}
-
-// The last cells are searched too often to be worth sharing.
-inline fn Worker.is_shared(self, position: Child) -> Bool {
-  (@pruner.shape.board & ~(position.own | position.enemy)).count_ones() > last_cells.most_cells
 }

@@ -3,10 +3,11 @@ import arrays
 import random
 import ../engine/children { Child, judge, push_all }
 import ../engine/features { count_kinds }
+import ../engine/flips { flips }
 import ../engine/grid { Cells }
 import ../engine/lookahead { Lookahead, beyond }
 import ../engine/permanent { Shape }
-import ../engine/rays { flips, placements }
+import ../engine/rays { placements }
 import ../engine/search { Options, Search }
 
 // `margin` is that of `own`, who is to move.
@@ -98,10 +99,10 @@ simd fn Game.sample(self) -> Sample {
   }
 }
 
-simd fn Game.play_any(edit self, edit rng: random.Rng) {
-  disc = rng.choice(grid.list(@moves())).map(cell => grid.only(cell)) else 0
-  flipped = if disc == 0 { 0 } else { flips(@own, @enemy, disc) }
-  (@own, @enemy) = (@enemy ^ flipped, @own | flipped | disc)
+fn Game.play_any(edit self, edit rng: random.Rng) {
+  choice = rng.choice(grid.list(@moves()))
+  taken = choice.map(cell => flips(@own, @enemy, cell) | grid.only(cell)) else 0
+  (@own, @enemy) = (@enemy & ~taken, @own | taken)
 }
 
 simd fn Game.play_well(edit self, depth: Size) {

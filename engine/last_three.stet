@@ -1,0 +1,135 @@
+// Searches the last three empty cells without leaving the vectors.
+//
+// A row here has two halves, for two different moves, and each half has a lane for each axis.
+import ./grid { Cell, Cells, first, only }
+import ./margins { Bar, Margin, final_margin, no_margin, opposite }
+import ./rays { trapped }
+import ./rows { Row, lanes_where, row }
+
+const steps: [rays.Step; 8] = [1, 8, 7, 9, 1, 8, 7, 9]
+
+type Rays { ahead: [Cells; 4], behind: [Cells; 4] }
+
+const rays_from: [Rays; 64] = build_rays()
+
+fn build_rays() -> [Rays; 64] {
+  var built = [Rays { ahead: [0; 4], behind: [0; 4] }; 64]
+  for cell in 0..64 {
+    disc = grid.only(cell)
+    for axis in 0..4 {
+      built[cell].ahead[axis] = grid.run_forward(disc, ~disc, axis)
+      built[cell].behind[axis] = grid.run_backward(disc, ~disc, axis)
+    }
+  }
+
+  built
+}
+
+// Returns a bound on the margin of `own`, who is to move. `empty` has to be three cells.
+pub inline fn probe(own: Cells, enemy: Cells, empty: Cells, bar: Bar) -> Margin {
+  // A cell by itself is an odd region beside an even one, so it goes first.
+  lone = grid.lone(empty)
+  a = first(if lone != 0 { lone } else { empty })
+  cells = (a, first(empty ^ only(a)), 63 - (empty ^ only(a)).leading_zeros())
+
+  board = own | enemy | empty
+  bound = place_any(board, own, enemy, cells, bar)
+  if bound != no_margin { return bound }
+  passed = place_any(board, enemy, own, cells, opposite(bar))
+  if passed != no_margin { -passed } else { final_margin(own, enemy) }
+}
+
+// Tries the cells in order. It returns `no_margin` if none of them is legal.
+inline fn place_any(
+  board: Cells,
+  own: Cells,
+  enemy: Cells,
+  cells: (Cell, Cell, Cell),
+  bar: Bar,
+) -> Margin {
+  (a, b, c) = cells
+  taken = taken_at([own; 8], [enemy; 8], a, b)
+  legal = lanes_where(k => taken[k] & enemy != 0)
+  var best = no_margin
+  if legal & 0x0f != 0 {
+    best = after(board, own | only(a), enemy, row(k => taken[k & 3]), (b, c), bar)
+    if best > bar { return best }
+  }
+
+  if legal & 0xf0 != 0 {
+    best = max(best, after(board, own | only(b), enemy, row(k => taken[k | 4]), (a, c), bar))
+    if best > bar { return best }
+  }
+
+  last = taken_at([own; 8], [enemy; 8], c, c)
+  if lanes_where(k => last[k] & enemy != 0) == 0 { return best }
+  max(best, after(board, own | only(c), enemy, last, (a, b), bar))
+}
+
+// Returns a bound on the margin of `own`, once it has taken those discs and two cells are left.
+inline fn after(
+  board: Cells,
+  own: Cells,
+  enemy: Cells,
+  taken: Row,
+  cells: (Cell, Cell),
+  bar: Bar,
+) -> Margin {
+  (mover, other) = (row(k => enemy & ~taken[k]), row(k => own | taken[k]))
+  if place_either(board, mover, other, cells, opposite(bar)) is some(bound) { return -bound }
+  place_either(board, other, mover, cells, bar) else final_margin(other[0], mover[0])
+}
+
+// Plays the last two cells in both orders at once. It returns none if `own` can play neither.
+inline fn place_either(
+  board: Cells,
+  own: Row,
+  enemy: Row,
+  cells: (Cell, Cell),
+  bar: Bar,
+) -> Margin? {
+  (a, b) = cells
+  taken = taken_at(own, enemy, a, b)
+
+  // `held` includes the last cell, which is harmless since a cell isn't on its own rays. So these
+  // scores are the margin plus `offset`, and 0 is left for an illegal move.
+  left = row(k => enemy[k] & ~taken[k])
+  held = row(k => board ^ left[k])
+  offset = board.count_ones() + 2
+  lost = taken_at(left, held, b, a)
+  scores =
+    row(k => if left[k] != enemy[k] { 2 * u64((held[k] & ~lost[k]).count_ones()) } else { 0 })
+  best = highest(scores)
+  if best == 0 { return none }
+
+  // If the enemy can't play the last cell, that score is too low, which seldom matters.
+  stuck = lanes_where(k => (left[k] != enemy[k]) & (lost[k] & held[k] == 0))
+  if (best - offset > bar) | (stuck == 0) { return best - offset }
+  won = taken_at(held, left, b, a)
+  gains =
+    row(k => if won[k] & left[k] != 0 { 2 * u64((won[k] & left[k]).count_ones()) + 2 } else { 1 })
+  highest(row(k => if (left[k] != enemy[k]) & (lost[k] & held[k] == 0) {
+    scores[k] + gains[k]
+  } else {
+    scores[k]
+  })) - offset
+}
+
+// Returns the discs that a move on `low` would trap in one half, and a move on `high` in the other,
+// with the own discs that trap them.
+inline fn taken_at(own: Row, enemy: Row, low: Cell, high: Cell) -> Row {
+  ahead = halves(rays_from[low].ahead, rays_from[high].ahead)
+  behind = halves(rays_from[low].behind, rays_from[high].behind)
+  by_axis = row(k => trapped(own[k], enemy[k], ahead[k], behind[k], steps[k]))
+  pairs = row(k => by_axis[k] | by_axis[k ^ 1])
+  row(k => pairs[k] | pairs[k ^ 2])
+}
+
+inline fn highest(scores: Row) -> Int { Int(row(k => max(scores[k], scores[k ^ 4]))[0]) }
+
+inline fn halves(low: [u64; 4], high: [u64; 4]) -> Row {
+  var words = [u64(0); 8]
+  for axis in 0..4 { words[axis] = low[axis] }
+  for axis in 0..4 { words[4 + axis] = high[axis] }
+  words
+}

@@ -1,0 +1,31 @@
+// A worker's own memory of the positions that it has just searched. It's small enough to stay in a
+// core's cache, and each position has one slot, so using it takes no branches.
+import ./grid { Cells }
+import ./margins { Bar, Margin }
+import ./memo
+
+// The margin is from `low` to `high`.
+type Slot { own: Cells = 0, enemy: Cells = 0, low: i8 = -64, high: i8 = 64 }
+
+pub const slot_bytes = 24
+
+pub type Recent { slots: List<Slot> } where slots.size > 0
+
+pub fn Recent.new(slot_count: Size) -> Recent {
+  require slot_count > 0
+
+  Recent { slots: List.filled(slot_count, Slot {}) }
+}
+
+// Returns the lowest and the highest that the position's margin can be.
+pub inline fn Recent.get(self, own: Cells, enemy: Cells) -> (Int, Int) {
+  slot = @slots[memo.index_of(own, enemy, @slots.size)]
+  is_found = (slot.own ^ own) | (slot.enemy ^ enemy) == 0
+  (low, high) = (Int(slot.low), Int(slot.high))
+  (if is_found { low } else { -64 }, if is_found { high } else { 64 })
+}
+
+pub inline fn Recent.put(edit self, own: Cells, enemy: Cells, bound: Margin, bar: Bar) {
+  (low, high) = (if bound > bar { bound } else { -64 }, if bound > bar { 64 } else { bound })
+  @slots[memo.index_of(own, enemy, @slots.size)] = Slot { own, enemy, low: i8(low), high: i8(high) }
+}
