@@ -28,12 +28,16 @@ pub inline fn Known.bound(self, bar: Bar) -> Margin? {
   if @low > bar { Int(@low) } else if @high <= bar { Int(@high) } else { none }
 }
 
-pub data Entry { own: Cells = 0, enemy: Cells = 0, known: Known = Known {} }
+pub data Entry { own: Cells, enemy: Cells, known: Known }
 
-// `costly` keeps the position with the most empty cells, and `recent` takes whatever it turns away.
-type Bucket { costly: Entry = Entry {}, recent: Entry = Entry {} }
+// A bucket is one cache line, with room for three positions.
+type Bucket {
+  own: [Cells; 3] = [0; 3],
+  enemy: [Cells; 3] = [0; 3],
+  known: [Known; 3] = [Known {}; 3],
+}
 
-pub const bucket_bytes = 48
+pub const bucket_bytes = 64
 
 pub type Memo { buckets: List<Bucket> } where buckets.size > 0
 
@@ -47,24 +51,27 @@ pub inline fn Memo.prefetch(self, own: Cells, enemy: Cells) { @buckets.prefetch(
 
 pub inline fn Memo.get(self, own: Cells, enemy: Cells) -> Known {
   bucket = @buckets[@slot(own, enemy)]
-  if bucket.costly.is_for(own, enemy) { return bucket.costly.known }
-  if bucket.recent.is_for(own, enemy) { return bucket.recent.known }
-  Known {}
+  if bucket.find(own, enemy) is some(at) { bucket.known[at] } else { Known {} }
 }
 
-// Adds to what's known of the entry's position.
+// Adds to what's known of the entry's position. A new one replaces the one with the most discs,
+// which is the cheapest to search again.
 pub inline fn Memo.learn(edit self, entry: Entry) {
   slot = @slot(entry.own, entry.enemy)
   edit bucket = @buckets[slot]
-  if bucket.costly.is_for(entry.own, entry.enemy) {
-    bucket.costly.known = bucket.costly.known.joined(entry.known)
-  } else if bucket.recent.is_for(entry.own, entry.enemy) {
-    bucket.recent.known = bucket.recent.known.joined(entry.known)
-  } else if entry.disc_count() <= bucket.costly.disc_count() or bucket.costly.disc_count() == 0 {
-    (bucket.costly, bucket.recent) = (entry, bucket.costly)
-  } else {
-    bucket.recent = entry
+  if bucket.find(entry.own, entry.enemy) is some(at) {
+    bucket.known[at] = bucket.known[at].joined(entry.known)
+    return
   }
+
+  // An unused place has no discs, and counts as having 127.
+  var fullest = 0
+  for at in 0..3 {
+    fullest = max(fullest, 4 * (((bucket.own[at] | bucket.enemy[at]).count_ones() - 1) & 127) + at)
+  }
+
+  at = fullest % 4
+  (bucket.own[at], bucket.enemy[at], bucket.known[at]) = (entry.own, entry.enemy, entry.known)
 }
 
 inline fn Memo.slot(self, own: Cells, enemy: Cells) -> Int { index_of(own, enemy, @buckets.size) }
@@ -75,6 +82,11 @@ pub inline fn index_of(own: Cells, enemy: Cells, size: Size) -> Int {
   Int((mixed *% 0x9e37_79b9_7f4a_7c15).mul_high(u64(size)))
 }
 
-inline fn Entry.is_for(self, own: Cells, enemy: Cells) -> Bool { (@own == own) & (@enemy == enemy) }
+inline fn Bucket.find(self, own: Cells, enemy: Cells) -> Int? {
+  var found = 0
+  for at in 0..3 {
+    found |= Int((@own[at] ^ own) | (@enemy[at] ^ enemy) == 0) << at
+  }
 
-inline fn Entry.disc_count(self) -> Int { (@own | @enemy).count_ones() }
+  if found == 0 { none } else { found.trailing_zeros() }
+}

@@ -2,13 +2,14 @@ fn Memo.put(edit self, own: Cells, enemy: Cells, known: Known) {
   @learn(Entry { own, enemy, known })
 }
 
-test "a full bucket keeps its costliest position and its latest" {
+test "a full bucket keeps its costliest positions and its latest" {
   var memo = Memo.new(1)
   memo.put(0b0011, 0b0100, Known { low: 1 })
   memo.put(0b0001, 0b0100, Known { low: 2 })
-  memo.put(0b1011, 0b0100, Known { low: 3 })
+  memo.put(0b0000, 0b0100, Known { low: 3 })
+  memo.put(0b1011, 0b0100, Known { low: 4 })
   expect memo.get(0b0011, 0b0100) == Known {}
-  expect memo.get(0b0001, 0b0100).low == 2 and memo.get(0b1011, 0b0100).low == 3
+  expect [0b0001, 0b0000, 0b1011].map(own => Int(memo.get(u64(own), 0b0100).low)) == [2, 3, 4]
 }
 
 test "what two probes show of a position is put together" {

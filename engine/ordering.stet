@@ -15,11 +15,11 @@ pub const judged_cells = 12
 
 // With this many, so does looking ahead. It goes a move deeper for every two more, up to a depth
 // that still takes only a moment.
-const lookahead_cells = 17
+const lookahead_cells = 18
 const deepest_look = 6
 
 // A move's estimate only has to be sharp when it's this near the bar.
-const window = 19 * per_disc
+const window = 10 * per_disc
 
 // Sets the promise of the parent's children.
 pub inline fn weigh(
@@ -69,7 +69,7 @@ simd fn weigh_by_network(
 
     // A lead counts for less once it's safe, and it's traded against the size of the tree.
     lead = -Int(child.estimate) - target
-    value = 9 * lead + 7 * min(lead, 10 * per_disc) + 100 * Int(child.enemy & odd != 0)
+    value = 5 * lead + 7 * min(lead, 10 * per_disc) + 100 * Int(child.enemy & odd != 0)
     child.promise = i32(value - tree_size(empty & ~child.enemy, child))
   }
 }
@@ -82,7 +82,7 @@ inline fn tree_size(empty: Cells, child: Child) -> Int {
   frontier = spread(empty)
   (97 + 5 * empty.count_ones()) * Int(logarithms[min(child.moves.count_ones(), 15)])
     + 250 * (spread(child.enemy) & empty).count_ones()
-    + 50 * ((frontier & child.enemy).count_ones() - (frontier & child.own).count_ones())
+    + 100 * ((frontier & child.enemy).count_ones() - (frontier & child.own).count_ones())
     - 30 * child.own.count_ones()
 }
 

@@ -1,4 +1,5 @@
 // Rows of eight words, which a `simd fn` keeps in vectors. The search puts a move in each lane.
+import arrays
 import ./grid { Cells }
 
 pub type Lane = Int where 0 <= it < 8
@@ -26,11 +27,14 @@ pub inline fn least(words: Row) -> u64 {
   row(lane => min(twos[lane], twos[lane ^ 1]))[0]
 }
 
+// A lane drops as many cells as its number, in rounds that each drop one more from the later lanes.
+const drops: [Row; 7] = arrays.filled_by(round => row(lane => u64(lane > round)))
+
 // Puts each of a set's first eight cells in a lane of its own. Any lanes after those get no cell.
 pub inline fn one_each(cells: Cells) -> Row {
   var rest = [cells; 8]
-  for dropped in 0..7 {
-    rest = row(lane => rest[lane] & (rest[lane] -% u64(lane > dropped)))
+  for round in 0..7 {
+    rest = row(lane => rest[lane] & (rest[lane] -% drops[round][lane]))
   }
 
   row(lane => rest[lane] & (0 -% rest[lane]))

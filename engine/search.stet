@@ -37,7 +37,7 @@ pub type Search {
   workers: List<Worker>,
 
   // How many positions each worker searches in a round, at the least.
-  shortest_round: Int = 5000,
+  shortest_round: Int = 4000,
 }
 
 pub data Options {
@@ -74,7 +74,7 @@ pub fn Search.new(board: Cells, empty_count: Int, options: Options) -> Search {
   allowed_slots = options.memory_bytes / 2 / worker_count / recent.slot_bytes
   slot_count = max(min(min(scale >> 4, most_recent), allowed_slots), 1)
   bytes_left = options.memory_bytes - worker_count * slot_count * recent.slot_bytes
-  bucket_count = max(min(scale >> 5, bytes_left / memo.bucket_bytes), 1)
+  bucket_count = max(min(scale >> 6, bytes_left / memo.bucket_bytes), 1)
 
   shape = Shape.new(board)
   workers = List.filled_by(worker_count, _ => Worker {

@@ -10,6 +10,9 @@ import ./probes { Probe }
 import ./pruning { Pruner }
 import ./rays { placements }
 
+// With this many empty cells, a position is worth sharing with the other workers.
+const shared_cells = 10
+
 // Judging a position for the lookahead takes as long as searching about this many.
 const lookahead_cost = 3
 
@@ -65,7 +68,7 @@ simd fn Worker.advance(edit self, shared: Memo, edit probe: Probe, bar: Bar, lim
 
   entry = probe.conclude(bar) else panic("a branch passed the bar, or all have been answered")
   if probe.bound is some(bound) { @pruner.recent.put(own, enemy, bound, bar) }
-  @learned.push(entry)
+  if empties >= shared_cells { @learned.push(entry) }
 }
 
 // Answers a new probe if that needs no search, and otherwise gives it its branches.
@@ -73,7 +76,11 @@ inline fn Worker.open(edit self, shared: Memo, edit probe: Probe, bar: Bar) {
   Child { own, enemy, moves, .. } = copy probe.position
   @pruner.positions += 1
   (low, high) = @pruner.recent.get(own, enemy)
-  known = shared.get(own, enemy).joined(Known { low: i8(low), high: i8(high) })
+  var known = Known { low: i8(low), high: i8(high) }
+  if (@pruner.shape.board & ~(own | enemy)).count_ones() >= shared_cells {
+    known = shared.get(own, enemy).joined(known)
+  }
+
   probe.bound = known.bound(bar) else @pruner.cutoff(own, enemy, bar)
   if probe.bound is not none { return }
 
@@ -93,9 +100,9 @@ pub simd fn Worker.branch(edit self, shared: Memo, edit probe: Probe, favorite: 
   @children.clear()
   push_all(edit @children, @pruner.shape.board, parent)
 
-  // The shared memo is slow to reach, and doesn't have the last cells.
+  // The shared memo is slow to reach, so it's asked for all the children at once.
   empties = (@pruner.shape.board & ~(parent.own | parent.enemy)).count_ones()
-  is_shared = empties - 1 > last_cells.most_cells
+  is_shared = empties > shared_cells
   if is_shared {
     for child in @children { shared.prefetch(child.own, child.enemy) }
   }
