@@ -19,6 +19,8 @@ pub data Child {
   promise: i32 = 0,
 }
 
+pub inline fn Child.empties(self, board: Cells) -> Int { (board & ~(@own | @enemy)).count_ones() }
+
 // Pushes a child for each of the parent's moves.
 pub inline fn push_all(edit children: List<Child>, board: Cells, parent: Child) {
   Child { own, enemy, .. } = parent

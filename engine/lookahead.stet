@@ -14,9 +14,14 @@ pub type Lookahead {
   stack: List<Child> = [],
 
   pub readonly positions: Int = 0,
+
+  // It looks no further once it has seen this many, since the search is then about to give up.
+  max_positions: Int,
 }
 
-pub fn Lookahead.new() -> Lookahead { Lookahead {} }
+pub fn Lookahead.new(max_positions: Int? = none) -> Lookahead {
+  Lookahead { max_positions: max_positions else Int.max_value() }
+}
 
 // Returns an estimate of the position's margin after `depth` more moves. Outside the floor and the
 // ceiling it's only a bound.
@@ -30,7 +35,8 @@ pub simd fn Lookahead.estimate(
 ) -> Int {
   decreases depth
 
-  if depth == 0 or position.moves == 0 or not floor - doubt < position.estimate < ceiling + doubt {
+  is_open = floor - doubt < position.estimate < ceiling + doubt
+  if depth == 0 or position.moves == 0 or not is_open or @positions >= @max_positions {
     return position.estimate
   }
 

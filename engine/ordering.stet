@@ -18,6 +18,9 @@ pub const judged_cells = 12
 const lookahead_cells = 18
 const deepest_look = 6
 
+// With fewer, a few more probes cost less than a guess at the margin.
+const guessed_cells = 6
+
 // A move's estimate only has to be sharp when it's this near the bar.
 const window = 10 * per_disc
 
@@ -89,6 +92,8 @@ inline fn tree_size(empty: Cells, child: Child) -> Int {
 // Returns a bar near the position's margin, since one that's far from it takes many more probes.
 pub simd fn first_bar(edit ahead: Lookahead, shape: Shape, own: Cells, enemy: Cells) -> Bar {
   empty = shape.board & ~(own | enemy)
+  if empty.count_ones() < guessed_cells { return 0 }
+
   depth = ((empty.count_ones() - 8) / 2).clamp(1, deepest_look + 1)
   position = Child { own, enemy, moves: placements(own, enemy, empty) }
   guess = ahead.estimate(shape, position, depth, -beyond, beyond)

@@ -52,7 +52,7 @@ type Planner {
 }
 
 fn Planner.visit(edit self, root: Size, probe: Probe, bar: Bar, doubt: Int) {
-  empties = (@board & ~(probe.position.own | probe.position.enemy)).count_ones()
+  empties = probe.position.empties(@board)
   if probe.branches.is_empty() or empties < @split_cells {
     if not probe.branches.is_empty() { @next_split = max(@next_split, empties) }
     @picks.push(Pick { root, path: @path, bar, doubt })

@@ -23,7 +23,7 @@ const round_divisor = 800
 const longest_round = 50_000
 
 // With fewer empty cells, a search is over before threads would help.
-const threaded_cells = 11
+const threaded_cells = 12
 
 // A worker's own memory has to stay in its core's cache.
 const most_recent = 4096
@@ -79,6 +79,7 @@ pub fn Search.new(board: Cells, empty_count: Int, options: Options) -> Search {
   shape = Shape.new(board)
   workers = List.filled_by(worker_count, _ => Worker {
     pruner: Pruner { shape, is_on: options.prune_with_permanent, recent: Recent.new(slot_count) },
+    ahead: Lookahead.new(options.max_positions),
   })
 
   Search { shape, max_positions: options.max_positions, shared: Memo.new(bucket_count), workers }
@@ -121,16 +122,34 @@ pub fn Search.best_cell(edit self, position: Child, margin: Margin) -> Cell {
   probes[0].cell else panic("a probe that passes the bar has the move that did")
 }
 
+// Each worker guesses for its share of the positions.
 fn Search.first_bars(edit self, positions: [Child]) -> List<Bar> {
-  shape = @shape
-  parallel.map(positions, position => {
-    var ahead = Lookahead.new()
-    ordering.first_bar(edit ahead, shape, position.own, position.enemy)
+  var bars = List<Bar>.filled(positions.size, 0)
+  if positions.is_empty() { return bars }
+  share = positions.size.ceil_div(@workers.size)
+  edit workers = @workers[..]
+  parallel.each_index(positions.size.ceil_div(share), number => {
+    edit worker = workers[number]
+    for at, edit bar in bars.chunk_up_to(number, share) {
+      Child { own, enemy, .. } = positions[number * share + at]
+      bar = ordering.first_bar(edit worker.ahead, worker.pruner.shape, own, enemy)
+    }
   })
+
+  bars
 }
 
 fn Search.run_round(edit self, edit probes: [Probe], bars: [Bar]) {
-  share = @share_of_round(probes)
+  // The last few cells take no time, so they need no plan, and are searched even past the limit.
+  if probes.all(probe => probe.position.empties(@shape.board) <= last_cells.most_cells) {
+    for root, edit probe in probes {
+      if probe.bound is none { @workers[0].advance(@shared, edit probe, bars[root], 0) }
+    }
+
+    return
+  }
+
+  share = @share_of_round()
   picks = planner.pick(probes, bars, @shape.board, @workers.size)
   busy_count = min(picks.size, @workers.size)
   for at, pick in take picks {
@@ -157,16 +176,9 @@ fn Search.run_round(edit self, edit probes: [Probe], bars: [Bar]) {
   }
 }
 
-// The last few cells of a game take no time, so they're searched even past the limit.
-fn Search.share_of_round(self, probes: [Probe]) -> Int {
+fn Search.share_of_round(self) -> Int {
   usual = (@positions() / round_divisor).clamp(@shortest_round, longest_round)
   max_positions = @max_positions else return usual
-  is_brief = probes.all(probe => {
-    (@shape.board & ~(probe.position.own | probe.position.enemy)).count_ones()
-      <= last_cells.most_cells
-  })
-
-  if is_brief { return usual }
   if @positions() >= max_positions { fail TooManyPositions { max_positions } }
   min(max_positions - @positions(), usual)
 }

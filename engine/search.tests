@@ -44,7 +44,7 @@ test "workers that share a search find what one finds alone" (
   round: u8,
   memory_bytes: u16,
 ) {
-  game = scattered(seed, 11 + empties % 3)
+  game = scattered(seed, 12 + empties % 2)
   positions = [child_of(game), child_of(game.passed())]
   var alone = hurried(game, 1, longest_round, 1 << 20)
   var shared = hurried(game, 2 + Int(workers) % 7, 1 + Int(round), memory_bytes)

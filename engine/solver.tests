@@ -104,7 +104,7 @@ test "a search of the opening gives up at its limit" {
 }
 
 test "a limit that's enough changes nothing" (seed: u64) {
-  start = position_of(scattered(seed, 9), :black)
+  start = position_of(scattered(seed, each(9, 12)), :black)
   solution = solve(start)
   expect solve(start, Options { max_positions: solution.positions_searched }) == solution
 }

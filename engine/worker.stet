@@ -21,7 +21,7 @@ pub data Job { root: Size, path: List<u8>, bar: Bar, probe: Probe }
 
 pub data Worker {
   pruner: Pruner,
-  ahead: Lookahead = Lookahead.new(),
+  ahead: Lookahead,
 
   // The most urgent job is first. Those that the round leaves no time for go back untouched.
   jobs: List<Job> = [],
@@ -45,9 +45,10 @@ pub fn Worker.work(edit self, shared: Memo, positions: Int) {
   @jobs = jobs
 }
 
-simd fn Worker.advance(edit self, shared: Memo, edit probe: Probe, bar: Bar, limit: Int) {
+// Goes on with a probe until it's answered, or the worker's effort reaches the limit.
+pub simd fn Worker.advance(edit self, shared: Memo, edit probe: Probe, bar: Bar, limit: Int) {
   Child { own, enemy, .. } = copy probe.position
-  empties = (@pruner.shape.board & ~(own | enemy)).count_ones()
+  empties = probe.position.empties(@pruner.shape.board)
   if probe.branches.is_empty() {
     if empties <= last_cells.most_cells {
       probe.bound = last_cells.probe(edit @pruner, own, enemy, bar)
@@ -77,7 +78,7 @@ inline fn Worker.open(edit self, shared: Memo, edit probe: Probe, bar: Bar) {
   @pruner.positions += 1
   (low, high) = @pruner.recent.get(own, enemy)
   var known = Known { low: i8(low), high: i8(high) }
-  if (@pruner.shape.board & ~(own | enemy)).count_ones() >= shared_cells {
+  if probe.position.empties(@pruner.shape.board) >= shared_cells {
     known = shared.get(own, enemy).joined(known)
   }
 
@@ -101,7 +102,7 @@ pub simd fn Worker.branch(edit self, shared: Memo, edit probe: Probe, favorite: 
   push_all(edit @children, @pruner.shape.board, parent)
 
   // The shared memo is slow to reach, so it's asked for all the children at once.
-  empties = (@pruner.shape.board & ~(parent.own | parent.enemy)).count_ones()
+  empties = parent.empties(@pruner.shape.board)
   is_shared = empties > shared_cells
   if is_shared {
     for child in @children { shared.prefetch(child.own, child.enemy) }
