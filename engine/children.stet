@@ -1,6 +1,6 @@
 // Makes a position's moves, eight at a time, and has the network judge where each leads.
 import ./features { count_kinds }
-import ./grid { Cells, each_cell, has }
+import ./grid { Cells, has }
 import ./network
 import ./permanent { Shape }
 import ./rays { Rays, placements }
@@ -40,9 +40,9 @@ pub inline fn push_all(edit children: List<Child>, board: Cells, parent: Child) 
 // Sets the estimate of each of the parent's children.
 pub simd fn judge(edit children: [Child], shape: Shape, parent: Child) {
   // What the children share is added up once.
-  var shared = [i16(0); network.width]
-  each_cell(~shape.board, cell => network.add(edit shared, features.hole(cell)))
-  each_cell(parent.enemy, cell => network.add(edit shared, features.own_disc(cell)))
+  shared = network.part_of(~shape.board | parent.enemy, cell => {
+    if has(shape.board, cell) { features.own_disc(cell) } else { features.hole(cell) }
+  })
 
   var own = [u64(0); 8], enemy = [u64(0); 8], moves = [u64(0); 8]
   for start in 0..children.size by 8 {
@@ -54,19 +54,14 @@ pub simd fn judge(edit children: [Child], shape: Shape, parent: Child) {
     sights = features.sights(shape, own, enemy, moves)
 
     for k, edit child in group {
-      var sums = copy shared
-      for kind in 0..count_kinds { network.add(edit sums, Int(sights.counts[kind][k])) }
-      each_cell(shape.board & ~(child.own | child.enemy), cell => {
-        feature =
-          features.empty_cell(cell, has(child.moves, cell), has(sights.enemy_moves[k], cell))
-        network.add(edit sums, feature)
+      counts = network.part(count_kinds, kind => Int(sights.counts[kind][k]))
+      empty = network.part_of(shape.board & ~(child.own | child.enemy), cell => {
+        features.empty_cell(cell, has(child.moves, cell), has(sights.enemy_moves[k], cell))
       })
 
-      each_cell(
-        parent.enemy ^ child.own,
-        cell => network.remove(edit sums, features.own_disc(cell)),
-      )
-      child.estimate = i32(network.estimate(sums))
+      flipped = network.part_of(parent.enemy ^ child.own, cell => features.own_disc(cell))
+      child.estimate =
+        i32(network.estimate(at => shared[at] + counts[at] + empty[at] - flipped[at]))
     }
   }
 }

@@ -98,11 +98,3 @@ pub inline fn lone(cells: Cells) -> Cells {
   sides = ((cells <<% 1) & not_left) | ((cells >> 1) & not_right)
   cells & ~(sides | ((sides | cells) <<% 8) | ((sides | cells) >> 8))
 }
-
-pub inline fn each_cell(cells: Cells, visit: fn(Cell)) {
-  var rest = cells
-  while rest != 0 {
-    visit(first(rest))
-    rest &= rest - 1
-  }
-}

@@ -4,6 +4,7 @@
 // first cell without an enemy disc, and what's left flips if that cell has an own disc.
 import ./grid { Cells }
 import ./rows { Row, row }
+import ./rules
 
 pub type Step = u64 where it <= 9
 
@@ -92,4 +93,13 @@ pub inline fn placements(own: Cells, enemy: Cells, empty: Cells) -> Cells {
   }
 
   ends & empty
+}
+
+// The search's placements follow the same cell-by-cell rules as a position's.
+pub proof fn placements_follow_the_rules(own: Cells, enemy: Cells, empty: Cells) {
+  require own & enemy == 0
+  claim every cell in 0..64 {
+    grid.has(placements(own, enemy, empty), cell)
+      == (grid.has(empty, cell) and rules.traps_any(own, enemy, cell))
+  } by bits
 }

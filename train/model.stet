@@ -1,7 +1,7 @@
 // The network of engine/network.stet in floats, with the gradients that train it.
 import random
 import ../engine/features { Feature, feature_count }
-import ../engine/grid { Cell, has }
+import ../engine/grid { Cell, Cells, first, has }
 import ../engine/network { row_count, unit_count, width }
 import ./games { Sample }
 
@@ -37,9 +37,9 @@ pub fn to_bytes(rows: Rows) -> List<u8> {
 
 // Visits the features of a sample that's been turned or mirrored in one of eight ways.
 inline fn each_feature(sample: Sample, symmetry: u8, visit: fn(Feature)) {
-  grid.each_cell(~sample.board, cell => visit(features.hole(moved(cell, symmetry))))
-  grid.each_cell(sample.own, cell => visit(features.own_disc(moved(cell, symmetry))))
-  grid.each_cell(sample.board & ~(sample.own | sample.enemy), cell => {
+  each_cell(~sample.board, cell => visit(features.hole(moved(cell, symmetry))))
+  each_cell(sample.own, cell => visit(features.own_disc(moved(cell, symmetry))))
+  each_cell(sample.board & ~(sample.own | sample.enemy), cell => {
     visit(
       features.empty_cell(
         moved(cell, symmetry),
@@ -50,6 +50,14 @@ inline fn each_feature(sample: Sample, symmetry: u8, visit: fn(Feature)) {
   })
 
   for count in sample.counts { visit(Int(count)) }
+}
+
+inline fn each_cell(cells: Cells, visit: fn(Cell)) {
+  var rest = cells
+  while rest != 0 {
+    visit(first(rest))
+    rest &= rest - 1
+  }
 }
 
 inline fn moved(cell: Cell, symmetry: u8) -> Cell {
