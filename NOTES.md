@@ -8,7 +8,7 @@
 1. A disc that's marked permanent never flips in any later legal play.
 2. A move flips exactly the enemy lines that it traps. It never flips across a hole, or around an edge.
 3. A player passes only when they have no legal move.
-4. The margin that the solver gives is the exact result of perfect play, and pruning with permanent discs never changes it.
+4. The margin that the solver gives is the exact result of perfect play, and pruning with permanent discs never changes it. Nor does the number of workers, or the network that orders the moves.
 5. The moves that the solver gives are legal, and reach the margin that it gives.
 
 ## Other rules
@@ -16,4 +16,5 @@
 - Any arrangement of discs is a position, even one that no game could reach.
 - A drawing's rows have to be of one length, and a space isn't a symbol. `draw` leaves off rows and columns at the bottom and right that are all holes.
 - Where several moves are equally good, `solve` may give any of them, and which one can depend on the options. `score_moves` lists them in the order of their cells.
-- A search that reaches `max_positions` fails with `TooManyPositions`, and gives no estimate. It first finishes the last eight empty cells of the line that it's on, so it can go a little past the limit.
+- A search that reaches `max_positions` fails with `TooManyPositions`, and gives no estimate. Its workers first finish the round that they're in, so it can go a little past the limit. Positions that it looks at only to order moves count too. An ending of eight empty cells or fewer is always solved.
+- An ending of fewer than 12 empty cells is searched on the caller's thread alone.

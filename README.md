@@ -1,5 +1,5 @@
 # discs
-A Stet package for sandwich-and-flip games, such as Othello, on boards with holes. It finds moves and flips, marks discs that can never flip again, and solves endings exactly, at some 20 million positions a second. A board is any shape that fits in 8 rows and 8 columns.
+A Stet package for sandwich-and-flip games, such as Othello, on boards with holes. It finds moves and flips, marks discs that can never flip again, and solves endings exactly, at some 50 million positions a second on four cores. A board is any shape that fits in 8 rows and 8 columns.
 
 Add it to your project with `stet add PATH_TO_THIS_FOLDER games/discs`.
 
@@ -31,7 +31,7 @@ fn main() {
 | `score_moves(position, options)` | The final margin of every legal move, best first |
 | `draw(position, marked)`, `list(cells)`, `name(cell)` | A drawing with the marked discs in lower case, the cells of a set, and a name such as d3 |
 
-A cell is the number `8 * row + column`, from 0 at the top left, and a set of cells is a u64 with a bit for each. `Options` has `max_positions` (no limit by default), `memory_bytes` (64 MiB at most by default) and `prune_with_permanent`.
+A cell is the number `8 * row + column`, from 0 at the top left, and a set of cells is a u64 with a bit for each. `Options` has `max_positions` (no limit by default), `memory_bytes` (64 MiB at most by default), `prune_with_permanent` and `workers`, the number of threads (4 by default). The same call always gives the same result, on any number of cores.
 
 demo/main.stet is a longer example:
 
@@ -43,30 +43,40 @@ demo/main.stet is a longer example:
 | grid, flips | Parallel-prefix shifts follow all of a line at once, with the four axes side by side in one vector. |
 | line_table, rails | One table says which discs of any line, holes and all, can never flip along it. It's used on the stretches that holes and edges shelter from the other directions. |
 | permanent | Neighbor masks spread permanence from those discs, from corners and from full lines, until nothing is added. |
-| search, memo | The search drops a position once the enemy's permanent discs show that it can't be good enough. |
-| regions, ordering, lookahead | Near the end, regions with an odd number of empty cells go first. Earlier, they get a bonus, and moves that leave few replies count for more. |
+| rays, rows | The search's own parallel prefix, which makes eight moves at once. |
+| search, planner, worker, probes | The search goes in rounds. A planner gives each thread the branches that are surest to be needed. |
+| pruning, memo, recent | It drops a position once the enemy's permanent discs, or what it remembers, show that it can't be good enough. |
+| last_cells, last_three | The last eight empty cells stay in vectors, and regions with an odd number of them go first. |
+| children, ordering, regions, lookahead | Earlier, moves that leave few replies go first. From 12 empty cells, a network's estimate counts too, and odd regions get a bonus. |
+| network, features, weights.bin | The network, which also guesses where the margin is. It can change how long a search takes, and never a margin. train/main.stet makes its weights. |
 
 ## Speed
-The benchmark solves eight random endings on each of four boards, with and without pruning by permanent discs:
+bench/review.stet is an app's review of 24 random games on four boards. It solves each at 20 or 22 empty cells, and scores every move from 18 on:
+
+    stet build bench/review.stet -o tmp/review && tmp/review > /dev/null
+
+That takes 4.4 s and 10.5 MB on four idle cores of a recent x86-64 processor, and 12 s on one. Without AVX-512, expect nearly twice as long. Each round waits for its slowest thread, so where the cores are busy with other work, `workers: 1` can be as quick, and it does less work.
+
+bench/main.stet solves eight random endings on each of four boards, with and without pruning by permanent discs:
 
     stet build bench/main.stet -o tmp/bench && tmp/bench 20
 
-These are its figures for 20 empty cells, on one core of a recent x86-64 processor. Each further empty cell takes about 2.5 times as long.
+These are its figures for 20 empty cells, on those four cores. Each further empty cell takes about 2.5 times as long. The search of the last three cells counts as one position.
 
 | Board | Positions a second | Time for an ending | Without pruning |
 |-|-:|-:|-:|
-| Square | 26 million | 0.41 s | 0.46 s |
-| Octagon | 25 million | 0.34 s | 0.37 s |
-| Four holes | 17 million | 0.05 s | 0.13 s |
-| Seven holes | 21 million | 0.04 s | 0.09 s |
+| Square | 54 million | 0.077 s | 0.085 s |
+| Octagon | 50 million | 0.052 s | 0.057 s |
+| Four holes | 28 million | 0.020 s | 0.037 s |
+| Seven holes | 35 million | 0.017 s | 0.026 s |
 
 ## What's proved
-These hold on every board and position (proved.stet):
+These hold for a `Position`'s moves, on every board (proved.stet):
 - A disc can be placed exactly when its cell is empty and it traps an enemy line. It then flips the trapped discs, and no others.
 - A flipped disc is in a straight line from the move with no hole between them, so no flip crosses a hole or wraps around an edge.
 - A pass is accepted exactly when the player can't place a disc and the opponent can. It changes only the turn.
 
-It's also proved that a game in which the enemy keeps a set of discs can't end above the bound that pruning takes from that set.
+It's also proved that the function with which the search lists placements follows the same rule, and that a game in which the enemy keeps a set of discs can't end above the bound that pruning takes from that set.
 
 Making a move is proved never to panic. In the search, some indexes and sums are checked at run time.
 
@@ -74,5 +84,7 @@ Making a move is proved never to panic. In the search, some indexes and sums are
 The tests compare the package with a plain version that works a cell at a time (tests/plain.tests), on generated boards with holes.
 - **A permanent disc never flips.** This is tried against every way of playing out endings of up to 6 empty cells, and along whole random games. Every entry of the line table is checked.
 - **Margins are exact, and pruning doesn't change them.** They're compared with the plain version's, with pruning off, and with five published Othello endings of 20 to 23 empty cells.
+- **The search's flips follow the rules.** It has faster code for them than a `Position` has, which is compared with the plain version.
+- **The number of workers doesn't change a margin.** Tests compare 2 to 8 workers with one, in very short rounds and with little memory, and test/threads.stet does so on real threads.
 - **The solver's line reaches its margin.** That each of its moves is legal is checked on every call.
 - The list of legal moves, drawings, and the order in which moves are searched.
