@@ -41,14 +41,29 @@ pub inline fn Probe.conclude(edit self, bar: Bar) -> Entry? {
   Entry { own: @position.own, enemy: @position.enemy, known: Known.of(best, bar, @cell) }
 }
 
+pub fn Probe.has_branch(self, path: [u8]) -> Bool {
+  [index, ..] = path else return true
+  @branches.get(index) is some(branch) and branch.has_branch(path[1..])
+}
+
 // Takes out the branch that the path leads to, by the index of a branch at each step.
 pub fn Probe.lend(edit self, path: [u8]) -> Probe {
+  require @has_branch(path)
+
   [index, ..] = path else return replace(edit self, Probe { position: @position })
   @branches[index].lend(path[1..])
 }
 
+// An answered probe has dropped its branches, so any path through one counts.
+pub fn Probe.had_branch(self, path: [u8]) -> Bool {
+  [index, ..] = path else return true
+  @bound is not none or (@branches.get(index) is some(branch) and branch.had_branch(path[1..]))
+}
+
 // Puts back a branch that was lent, unless it's no longer needed, and answers what it can above it.
 pub fn Probe.restore(edit self, path: [u8], take lent: Probe, bar: Bar, edit learned: List<Entry>) {
+  require @had_branch(path)
+
   [index, ..] = path else {
     self = lent
     return

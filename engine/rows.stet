@@ -1,5 +1,4 @@
 // Rows of eight words, which a `simd fn` keeps in vectors. The search puts a move in each lane.
-import arrays
 import ./grid { Cells }
 
 pub type Lane = Int where 0 <= it < 8
@@ -28,7 +27,13 @@ pub inline fn least(words: Row) -> u64 {
 }
 
 // A lane drops as many cells as its number, in rounds that each drop one more from the later lanes.
-const drops: [Row; 7] = arrays.filled_by(round => row(lane => u64(lane > round)))
+const drops: [Row; 7] = build_drops()
+
+fn build_drops() -> [Row; 7] {
+  var built = [[u64(0); 8]; 7]
+  for round in 0..7 { built[round] = row(lane => u64(lane > round)) }
+  built
+}
 
 // Puts each of a set's first eight cells in a lane of its own. Any lanes after those get no cell.
 pub inline fn one_each(cells: Cells) -> Row {

@@ -1,5 +1,4 @@
 // Plays out endings on boards of many shapes, to give the network margins to learn.
-import arrays
 import random
 import ../engine/children { Child, judge, push_all }
 import ../engine/features { count_kinds }
@@ -89,13 +88,15 @@ fn Game.is_over(self) -> Bool { @moves() | placements(@enemy, @own, @empty()) ==
 
 simd fn Game.sample(self) -> Sample {
   sights = features.sights(@shape, [@own; 8], [@enemy; 8], [@moves(); 8])
+  var counts = [u16(0); count_kinds]
+  for kind in 0..count_kinds { counts[kind] = u16(sights.counts[kind][0]) }
   Sample {
     board: @shape.board,
     own: @own,
     enemy: @enemy,
     own_moves: @moves(),
     enemy_moves: sights.enemy_moves[0],
-    counts: arrays.map(sights.counts, count => u16(count[0])),
+    counts,
   }
 }
 
