@@ -85,6 +85,6 @@ The tests compare the package with a plain version that works a cell at a time (
 - **A permanent disc never flips.** This is tried against every way of playing out endings of up to 6 empty cells, and along whole random games. Every entry of the line table is checked.
 - **Margins are exact, and pruning doesn't change them.** They're compared with the plain version's, with pruning off, and with five published Othello endings of 20 to 23 empty cells.
 - **The search's flips follow the rules.** It has faster code for them than a `Position` has, which is compared with the plain version.
-- **The number of workers doesn't change a margin.** Tests compare 2 to 8 workers with one, in very short rounds and with little memory, and test/threads.stet does so on real threads.
+- **The number of workers doesn't change a margin.** Tests compare 2 to 8 workers with one, in very short rounds and with little memory, and test/programs/threads.stet does so on real threads.
 - **The solver's line reaches its margin.** That each of its moves is legal is checked on every call.
 - The list of legal moves, drawings, and the order in which moves are searched.
