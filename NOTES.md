@@ -10,11 +10,12 @@
 3. A player passes only when they have no legal move.
 4. The margin that the solver gives is the exact result of perfect play, and pruning with permanent discs never changes it. Nor does the number of workers, or the network that orders the moves.
 5. The moves that the solver gives are legal, and reach the margin that it gives.
+6. A limit that's enough changes nothing, for any ending and any number of workers. With a `max_positions` of at least the `positions_searched` that `solve` reports with no limit, it gives the very same solution. With less, it gives that solution or fails.
 
 ## Other rules
 - The game is over when neither side can place a disc. No move is accepted then, not even a pass.
 - Any arrangement of discs is a position, even one that no game could reach.
 - A drawing's rows have to be of one length, and a space isn't a symbol. `draw` leaves off rows and columns at the bottom and right that are all holes.
 - Where several moves are equally good, `solve` may give any of them, and which one can depend on the options. `score_moves` lists them in the order of their cells.
-- A search that reaches `max_positions` fails with `TooManyPositions`, and gives no estimate. Its workers first finish the round that they're in, so it can go a little past the limit. Positions that it looks at only to order moves count too. An ending of eight empty cells or fewer is always solved.
+- A search that goes past `max_positions` fails with `TooManyPositions`, and gives no estimate. Its workers first finish the round that they're in, which takes each some 4,000 to 50,000 positions. Positions that it looks at only to order moves count too. An ending of eight empty cells or fewer is always solved, and so are the last eight cells of a solution's line, so `positions_searched` can be a little over the limit.
 - An ending of fewer than 12 empty cells is searched on the caller's thread alone.

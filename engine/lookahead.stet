@@ -15,12 +15,12 @@ pub type Lookahead {
 
   pub readonly positions: Int = 0,
 
-  // It looks no further once it has seen this many, since the search is then about to give up.
+  // It looks no further once it has seen more than this, since the search is then sure to give up.
   max_positions: Int,
 }
 
 pub fn Lookahead.new(max_positions: Int? = none) -> Lookahead {
-  Lookahead { max_positions: max_positions else Int.max_value() }
+  Lookahead { max_positions: max(max_positions else Int.max_value(), 0) }
 }
 
 // Returns an estimate of the position's margin after `depth` more moves. Outside the floor and the
@@ -36,7 +36,7 @@ pub simd fn Lookahead.estimate(
   decreases depth
 
   is_open = floor - doubt < position.estimate < ceiling + doubt
-  if depth == 0 or position.moves == 0 or not is_open or @positions >= @max_positions {
+  if depth == 0 or position.moves == 0 or not is_open or @positions > @max_positions {
     return position.estimate
   }
 

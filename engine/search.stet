@@ -48,8 +48,9 @@ pub data Options {
   // Turning this off changes how long a search takes, and never its margin.
   prune_with_permanent: Bool = true,
 
-  // Gives up soon after searching this many positions. The work grows about 2.5 times with each
-  // empty cell, so without a limit a search of an opening would never end.
+  // Gives up soon after searching more than this many positions, and changes nothing else. The work
+  // grows about 2.5 times with each empty cell, so without a limit an opening would never be
+  // solved.
   max_positions: Int? = none,
 
   // How many threads a search may use. It's quickest with one for each idle core. It never changes
@@ -149,7 +150,7 @@ fn Search.run_round(edit self, edit probes: [Probe], bars: [Bar]) {
     return
   }
 
-  share = @share_of_round()
+  share = (@positions() / round_divisor).clamp(@shortest_round, longest_round)
   picks = planner.pick(probes, bars, @shape.board, @workers.size)
   busy_count = min(picks.size, @workers.size)
   for at, pick in take picks {
@@ -174,11 +175,10 @@ fn Search.run_round(edit self, edit probes: [Probe], bars: [Bar]) {
     for entry in worker.learned { @shared.learn(entry) }
     worker.learned.clear()
   }
-}
 
-fn Search.share_of_round(self) -> Int {
-  usual = (@positions() / round_divisor).clamp(@shortest_round, longest_round)
-  max_positions = @max_positions else return usual
-  if @positions() >= max_positions { fail TooManyPositions { max_positions } }
-  min(max_positions - @positions(), usual)
+  // The limit mustn't shorten a round. That would change the search, which could then need more
+  // positions than it does with no limit.
+  if @max_positions is some(max_positions) and @positions() > max_positions {
+    fail TooManyPositions { max_positions }
+  }
 }

@@ -1,4 +1,4 @@
-import ../tests/plain { scattered }
+import ../tests/plain { cramped, scattered }
 import ../tests/samples { game_of, position_of }
 import ./drawing
 import ./position { Side }
@@ -107,6 +107,50 @@ test "a limit that's enough changes nothing" (seed: u64) {
   start = position_of(scattered(seed, each(9, 12)), :black)
   solution = solve(start)
   expect solve(start, Options { max_positions: solution.positions_searched }) == solution
+}
+
+// A limit may stop a search, but only if it's too low, and it may do nothing else.
+fn expect_limits_only_stop(start: Position, workers: Int, percents: [Int]) {
+  solution = solve(start, Options { workers })
+  needed = solution.positions_searched
+  for percent in percents {
+    max_positions = needed * percent / 100
+    limited = solve(start, Options { workers, max_positions }) catch _ {
+      expect max_positions < needed
+      continue
+    }
+
+    expect limited == solution
+  }
+}
+
+test "a limit only stops a search that looks ahead" {
+  rows = [
+    "..####..", "#.XO#...", ".#OX#O.O", "#OOOX#O.", "XXOOXXXO", "O##O#XXX", "..XO###.", "..#.#...",
+  ]
+
+  start = drawing.parse(rows.join("\n"), :black)
+  expect_limits_only_stop(start, each(1, 2, 4, 7), [0, 50, 90, 100, 101, 108, 110, 200])
+  expect solve(start, Options { max_positions: 3784 }) == solve(start)
+}
+
+test "a limit only stops a search, of any size and with any number of workers" (
+  seed: u64,
+  empties: u8,
+  workers: u8,
+  percent: u8,
+) {
+  start = position_of(cramped(seed, 20 - empties % 21), :black)
+  expect_limits_only_stop(start, 1 + workers % 8, [100, percent])
+}
+
+test "a search that needs twice its limit fails, unless it has eight empty cells or fewer" {
+  row = ".OXXXXO.\n"
+  (small, large) = (drawing.parse(row.repeat(4), :black), drawing.parse(row.repeat(7), :black))
+  expect solve(small, Options { max_positions: each(-1, 0, 1) }) == solve(small)
+
+  max_positions = solve(large).positions_searched / 2
+  expect solve(large, Options { max_positions }) fails search.TooManyPositions { .. }
 }
 
 test "a wipeout that's many moves away is scored" {

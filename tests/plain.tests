@@ -91,9 +91,20 @@ const outlines: [u64; 7] = [
 // Scatters discs, holes and `empties` empty cells, whether or not a game could get there. There are
 // fewer empty cells only if the board has no room for them.
 pub fn scattered(seed: u64, empties: Int) -> Game {
-  var rng = random.new(seed), game = Game { grid: [Content.hole; 64] }, cells = List<Int>()
+  var rng = random.new(seed)
   outline = outlines[rng.below(outlines.size)]
   holes_in_100 = rng.below(5) * rng.below(10)
+  scatter(edit rng, outline, holes_in_100, empties)
+}
+
+// A board with so many holes that even an ending of 20 empty cells is quick to solve.
+pub fn cramped(seed: u64, empties: Int) -> Game {
+  var rng = random.new(seed)
+  scatter(edit rng, outlines[0], 40, empties)
+}
+
+fn scatter(edit rng: random.Rng, outline: u64, holes_in_100: Int, empties: Int) -> Game {
+  var game = Game { grid: [Content.hole; 64] }, cells = List<Int>()
   own_in_100 = 10 + rng.below(80)
   for cell in 0..64 {
     if (outline >> cell) & 1 == 0 or rng.below(100) < holes_in_100 { continue }
