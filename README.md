@@ -76,7 +76,7 @@ These hold for a `Position`'s moves, on every board (proved.stet):
 - A flipped disc is in a straight line from the move with no hole between them, so no flip crosses a hole or wraps around an edge.
 - A pass is accepted exactly when the player can't place a disc and the opponent can. It changes only the turn.
 
-It's also proved that the function with which the search lists placements follows the same rule, and that a game in which the enemy keeps a set of discs can't end above the bound that pruning takes from that set.
+It's also proved that the functions with which the search lists placements and finds flips follow the same rules, and that a game in which the enemy keeps a set of discs can't end above the bound that pruning takes from that set.
 
 Making a move is proved never to panic. In the search, some indexes and sums are checked at run time.
 
@@ -84,7 +84,6 @@ Making a move is proved never to panic. In the search, some indexes and sums are
 The tests compare the package with a plain version that works a cell at a time (tests/plain.tests), on generated boards with holes.
 - **A permanent disc never flips.** This is tried against every way of playing out endings of up to 6 empty cells, and along whole random games. Every entry of the line table is checked.
 - **Margins are exact, and pruning doesn't change them.** They're compared with the plain version's, with pruning off, and with five published Othello endings of 20 to 23 empty cells.
-- **The search's flips follow the rules.** It has faster code for them than a `Position` has, which is compared with the plain version.
 - **The number of workers doesn't change a margin.** Tests compare 2 to 8 workers with one, in very short rounds and with little memory, and test/programs/threads.stet does so on real threads.
 - **The solver's line reaches its margin.** That each of its moves is legal is checked on every call.
 - The list of legal moves, drawings, and the order in which moves are searched.

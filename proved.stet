@@ -74,3 +74,14 @@ pub proof fn flips_stay_in_sight(position: Position, placed: Cell, cell: Cell) {
     )
   }
 }
+
+// The search's own flips claim to equal `flipped`, so the laws above hold for them too.
+pub proof fn search_flips_as_a_position_does(position: Position, placed: Cell) {
+  spec own = position.discs(position.turn)
+  spec enemy = position.discs(position.turn.other())
+
+  claim if has(position.empty(), placed) {
+    flips.is_free(own, enemy, placed)
+      and flips.flipped(own, enemy, placed) == position.flips(placed)
+  }
+}

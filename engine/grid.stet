@@ -23,7 +23,11 @@ const steps: [Step; 4] = [1, 8, 7, 9]
 const forward_masks: [Cells; 4] = [not_left, everywhere, not_right, not_left]
 const backward_masks: [Cells; 4] = [not_right, everywhere, not_left, not_right]
 
-pub inline fn only(cell: Cell) -> Cells { u64(1) << cell }
+pub inline fn only(cell: Cell) -> Cells {
+  claim never panics
+
+  u64(1) << cell
+}
 
 pub inline fn has(cells: Cells, cell: Cell) -> Bool { (cells >> cell) & 1 == 1 }
 
@@ -44,6 +48,8 @@ pub fn walled(board: Cells, axis: Axis) -> Cells {
 // Returns the cells of `through` that can be reached by going forward from a cell in `from` without
 // a gap. It's a parallel prefix: its rounds go one, two and four cells, which covers any line.
 pub inline fn run_forward(from: Cells, through: Cells, axis: Axis) -> Cells {
+  claim never panics
+
   step = steps[axis]
   ones = through & forward_masks[axis]
   twos = ones & (ones <<% step)
@@ -56,6 +62,8 @@ pub inline fn run_forward(from: Cells, through: Cells, axis: Axis) -> Cells {
 }
 
 pub inline fn run_backward(from: Cells, through: Cells, axis: Axis) -> Cells {
+  claim never panics
+
   step = steps[axis]
   ones = through & backward_masks[axis]
   twos = ones & (ones >> step)

@@ -1,7 +1,10 @@
 // Searches the last three empty cells without leaving the vectors.
 //
 // A row here has two halves, for two different moves, and each half has a lane for each axis.
-import ./grid { Cell, Cells, first, only }
+part proofs/last_three
+
+import ./flips { flipped, flipped_along }
+import ./grid { Axis, Cell, Cells, first, only }
 import ./margins { Bar, Margin, final_margin, no_margin, opposite }
 import ./rays { trapped }
 import ./rows { Row, lanes_where, row }
@@ -118,16 +121,52 @@ inline fn place_either(
 // Returns the discs that a move on `low` would trap in one half, and a move on `high` in the other,
 // with the own discs that trap them.
 inline fn taken_at(own: Row, enemy: Row, low: Cell, high: Cell) -> Row {
+  claim if is_halved(own) and is_halved(enemy) {
+    is_halved(result)
+      and takes(own[0], enemy[0], low, result[0])
+      and takes(own[4], enemy[4], high, result[4])
+  }
+
   ahead = halves(rays_from[low].ahead, rays_from[high].ahead)
   behind = halves(rays_from[low].behind, rays_from[high].behind)
   by_axis = row(k => trapped(own[k], enemy[k], ahead[k], behind[k], steps[k]))
+  prove every k in 0..8 {
+    takes_along(own[k], enemy[k], if k < 4 { low } else { high }, k % 4, by_axis[k])
+  } by {
+    table_has_the_rays(if k < 4 { low } else { high }, k % 4)
+    rays_take_by_the_rules(own[k], enemy[k], if k < 4 { low } else { high }, k % 4)
+  }
+
+  proof axes_add_up(own[0], enemy[0], low, by_axis[0], by_axis[1], by_axis[2], by_axis[3])
+  proof axes_add_up(own[4], enemy[4], high, by_axis[4], by_axis[5], by_axis[6], by_axis[7])
   pairs = row(k => by_axis[k] | by_axis[k ^ 1])
   row(k => pairs[k] | pairs[k ^ 2])
+}
+
+// The lanes of each half are alike.
+spec fn is_halved(words: Row) -> Bool {
+  words[1] == words[0]
+    and words[2] == words[0]
+    and words[3] == words[0]
+    and words[5] == words[4]
+    and words[6] == words[4]
+    and words[7] == words[4]
+}
+
+// `taken` has the enemy discs that the rules flip, and at most some own discs besides. Whatever is
+// on the cell itself is ignored.
+spec fn takes(own: Cells, enemy: Cells, cell: Cell, taken: Cells) -> Bool {
+  opaque
+  own & enemy != 0 or taken & ~own == flipped(own & ~only(cell), enemy & ~only(cell), cell)
 }
 
 inline fn highest(scores: Row) -> Int { Int(row(k => max(scores[k], scores[k ^ 4]))[0]) }
 
 inline fn halves(low: [u64; 4], high: [u64; 4]) -> Row {
+  claim every k in 0..8 {
+    result[k] == if k < 4 { low[k] } else { high[k - 4] }
+  }
+
   var words = [u64(0); 8]
   for axis in 0..4 { words[axis] = low[axis] }
   for axis in 0..4 { words[4 + axis] = high[axis] }

@@ -2,7 +2,10 @@
 //
 // A ray is the cells from a placed disc to the edge. A parallel prefix hides all that's past its
 // first cell without an enemy disc, and what's left flips if that cell has an own disc.
-import ./grid { Cells }
+part proofs/rays
+
+import ./flips { flipped, flipped_along, flipped_before, is_free }
+import ./grid { Axis, Cell, Cells }
 import ./rows { Row, row }
 import ./rules
 
@@ -25,25 +28,60 @@ const from_last: [Cells; 4] = [
 ]
 
 // The rays of a disc in each lane, by axis. A lane without a disc gets arbitrary ones.
-pub data Rays { ahead: [Row; 4], behind: [Row; 4] }
+pub type Rays { ahead: [Row; 4], behind: [Row; 4], pub readonly discs: ProofOnly<Row> }
+  claim every axis in 0..4 {
+    every k in 0..8 {
+      @ahead[axis][k] == from_first[axis] <<% ((@discs[k].leading_zeros() & 63) ^ 63)
+        and @behind[axis][k] == from_last[axis] >> (@discs[k].leading_zeros() & 63)
+    }
+  }
 
 pub inline fn Rays.new(discs: Row) -> Rays {
+  claim result.discs == discs
+
   var ahead = [[u64(0); 8]; 4], behind = [[u64(0); 8]; 4]
   for axis in 0..4 {
     ahead[axis] = row(k => from_first[axis] <<% ((discs[k].leading_zeros() & 63) ^ 63))
     behind[axis] = row(k => from_last[axis] >> (discs[k].leading_zeros() & 63))
   }
 
-  Rays { ahead, behind }
+  Rays { ahead, behind, discs: proof_only(discs) }
 }
 
 // Returns the enemy discs that each lane's disc would turn over.
 pub inline fn Rays.flips(self, own: Cells, enemy: Cells) -> Row {
+  claim every k in 0..8 {
+    every cell in 0..64 {
+      if @discs[k] == grid.only(cell) and is_free(own, enemy, cell) {
+        result[k] == flipped(own, enemy, cell)
+      }
+    }
+  }
+
   var ahead = [u64(0); 8], behind = [u64(0); 8]
   for axis in 0..4 {
+    invariant every k in 0..8 {
+      every cell in 0..64 {
+        if @discs[k] == grid.only(cell) and is_free(own, enemy, cell) {
+          (ahead[k] | behind[k]) & enemy == flipped_before(own, enemy, cell, axis)
+        }
+      }
+    }
+
+    spec (ahead0, behind0) = (ahead, behind)
     (through, step) = (enemy & flippable[axis], steps[axis])
     ahead = row(k => with_trapped(ahead[k], run_ahead(through, @ahead[axis][k], step), own))
     behind = row(k => with_trapped(behind[k], run_behind(through, @behind[axis][k], step), own))
+    prove every k in 0..8 {
+      every cell in 0..64 {
+        if @discs[k] == grid.only(cell) and is_free(own, enemy, cell) {
+          (ahead[k] | behind[k]) & enemy == flipped_before(own, enemy, cell, axis + 1)
+        }
+      }
+    } by {
+      disc_is_found(cell)
+      axis_adds_its_flips(own, enemy, cell, axis, ahead0[k], behind0[k])
+    }
   }
 
   row(k => (ahead[k] | behind[k]) & enemy)

@@ -5,6 +5,8 @@ pub type Lane = Int where 0 <= it < 8
 pub type Row = [u64; 8]
 
 pub inline fn row(word: fn(Lane) -> u64) -> Row {
+  claim every lane in 0..8 { result[lane] == word(lane) }
+
   var words = [u64(0); 8]
   for lane in 0..8 { words[lane] = word(lane) }
   words
