@@ -72,6 +72,7 @@ These are its figures for 20 empty cells, on those four cores. Each further empt
 
 ## What's proved
 These hold for a `Position`'s moves, on every board (proved.stet):
+- A disc that's marked permanent never flips in any later legal play, and stays marked.
 - A disc can be placed exactly when its cell is empty and it traps an enemy line. It then flips the trapped discs, and no others.
 - A flipped disc is in a straight line from the move with no hole between them, so no flip crosses a hole or wraps around an edge.
 - A pass is accepted exactly when the player can't place a disc and the opponent can. It changes only the turn.
@@ -82,7 +83,6 @@ Making a move is proved never to panic. In the search, some indexes and sums are
 
 ## What's only tested
 The tests compare the package with a plain version that works a cell at a time (tests/plain.tests), on generated boards with holes.
-- **A permanent disc never flips.** This is tried against every way of playing out endings of up to 6 empty cells, and along whole random games. Every entry of the line table is checked.
 - **Margins are exact, and pruning doesn't change them.** They're compared with the plain version's, with pruning off, and with five published Othello endings of 20 to 23 empty cells.
 - **The number of workers doesn't change a margin.** Tests compare 2 to 8 workers with one, in very short rounds and with little memory, and test/programs/threads.stet does so on real threads.
 - **The solver's line reaches its margin.** That each of its moves is legal is checked on every call.

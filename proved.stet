@@ -9,6 +9,23 @@ fn try_move(position: Position, move: Move) -> Position? {
   position.after(move) catch _ { none }
 }
 
+// Plays the moves in turn, as far as they're legal.
+pub fn after_play(start: Position, moves: [Move]) -> Position {
+  // A disc that's marked permanent is on the board, and never flips in any later legal play.
+  claim start.permanent() & ~((start.black & result.black) | (start.white & result.white)) == 0
+
+  var position = start
+  for move in moves {
+    invariant start.permanent() & ~((start.black & position.black) | (start.white & position.white))
+      == 0
+    invariant start.permanent() & ~position.permanent() == 0
+
+    position = position.after(move) catch _ { break }
+  }
+
+  position
+}
+
 // The laws below use these helpers, and so does the code, so they're tied to the fields here.
 pub proof fn helpers_read_the_fields(position: Position, cell: Cell) {
   claim position.discs(:black) == position.black and position.discs(:white) == position.white

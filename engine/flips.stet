@@ -1,6 +1,8 @@
 // Finds moves and flips for all the cells of a line at once.
 //
 // A hole holds neither side's disc, so a run stops at one just as it does at an empty cell.
+part proofs/flips
+
 import ./grid { Axis, Cell, Cells, backward, forward, only, run_backward, run_forward }
 import ./rules
 
@@ -38,6 +40,9 @@ pub inline fn flips(own: Cells, enemy: Cells, cell: Cell) -> Cells {
 // The same, for proofs that don't need to see its shifts.
 pub spec fn flipped(own: Cells, enemy: Cells, cell: Cell) -> Cells {
   opaque
+
+  claim result & ~enemy == 0
+
   flipped_before(own, enemy, cell, 4)
 }
 
@@ -51,6 +56,9 @@ pub spec fn flipped_before(own: Cells, enemy: Cells, cell: Cell, axis: Int) -> C
 
 pub spec fn flipped_along(own: Cells, enemy: Cells, cell: Cell, axis: Axis) -> Cells {
   opaque
+
+  claim result & ~enemy == 0
+
   ahead = run_forward(only(cell), enemy, axis)
   behind = run_backward(only(cell), enemy, axis)
   (if forward(ahead, axis) & own != 0 { ahead } else { 0 })
@@ -60,6 +68,11 @@ pub spec fn flipped_along(own: Cells, enemy: Cells, cell: Cell, axis: Axis) -> C
 // The sides have no cell in common, and neither has this one.
 pub spec fn is_free(own: Cells, enemy: Cells, cell: Cell) -> Bool {
   own & enemy == 0 and not grid.has(own | enemy, cell)
+}
+
+// The cell is an empty one of a board that has both sides' discs on it.
+pub spec fn is_empty(board: Cells, own: Cells, enemy: Cells, cell: Cell) -> Bool {
+  own & enemy == 0 and (own | enemy) & ~board == 0 and grid.has(board & ~(own | enemy), cell)
 }
 
 // Returns the empty cells on which a disc would turn something over.

@@ -1,5 +1,7 @@
 // Sets of cells on an 8 by 8 grid, and the shifts that move them along its four axes.
 
+part proofs/grid
+
 // The cell in a given row and column is number 8 * row + column. Row 0 is at the top.
 pub type Cell = Int where 0 <= it < 64
 
@@ -84,8 +86,12 @@ pub inline fn first(cells: Cells) -> Cell {
 
 // Lists the cells of a set, row by row.
 pub fn list(cells: Cells) -> List<Cell> {
+  claim result.size <= 64, every cell in result { has(cells, cell) }
+
   var found = List<Cell>()
   for cell in 0..64 {
+    invariant found.size <= cell
+
     if has(cells, cell) { found.push(cell) }
   }
 

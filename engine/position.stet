@@ -1,4 +1,6 @@
 // A position, and the rules that say how it may change.
+part proofs/position
+
 import ./flips
 import ./grid { Cell, Cells }
 import ./permanent { Shape }
@@ -78,7 +80,13 @@ pub fn Position.flips(self, cell: Cell) -> Cells {
 
 // Returns discs of both sides that no later play can flip. There may be others that it can't show.
 pub fn Position.permanent(self) -> Cells {
+  claim never panics
+  claim terminates
+  claim result & ~(@black | @white) == 0
+
   shape = Shape.new(@board)
+  proof shape.secured_discs_are_held(@black, @white, shape.permanent(@black, @white))
+  proof shape.secured_discs_are_held(@white, @black, shape.permanent(@white, @black))
   shape.permanent(@black, @white) | shape.permanent(@white, @black)
 }
 
@@ -98,7 +106,7 @@ pub fn Position.after(self, move: Move) -> Position fails IllegalMove {
   claim never panics
 
   // A permanent disc doesn't flip, and is still marked afterward, so no later move flips it either.
-  tested claim if succeeds {
+  claim if succeeds {
     @permanent() & ((@black ^ result.black) | ~result.permanent()) == 0
   }
 
@@ -115,7 +123,7 @@ pub fn Position.after(self, move: Move) -> Position fails IllegalMove {
 
   gained = flipped | grid.only(cell)
   prove gained & ~@board == 0 by bits
-  match @turn {
+  next = match @turn {
     :black => Position {
       board: @board,
       black: @black | gained,
@@ -129,4 +137,10 @@ pub fn Position.after(self, move: Move) -> Position fails IllegalMove {
       turn: :black,
     }
   }
+
+  prove flipped == flips.flipped(@discs(@turn), @discs(@turn.other()), cell)
+  prove next.discs(@turn) == @discs(@turn) | flipped | grid.only(cell)
+  prove next.discs(@turn.other()) == @discs(@turn.other()) & ~flipped
+  proof placing_keeps_permanent_discs(self, next, cell)
+  next
 }

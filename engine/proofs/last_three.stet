@@ -1,3 +1,4 @@
+// Why the last three cells are searched by the rules.
 part of last_three
 
 spec fn takes_along(own: Cells, enemy: Cells, cell: Cell, axis: Axis, taken: Cells) -> Bool {

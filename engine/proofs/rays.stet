@@ -1,3 +1,4 @@
+// Why a ray finds what `flips` does, one axis at a time.
 part of rays
 
 proof fn disc_is_found(cell: Cell) {

@@ -1,0 +1,38 @@
+// Plain facts about sets. A proof by bits looks inside every term, so it fails on these wherever
+// the sets are long calculations, and has to cite them.
+part of grid
+
+pub proof fn same_cells(a: Cells, b: Cells) {
+  require every cell in 0..64 { has(a, cell) == has(b, cell) }
+  claim a == b
+}
+
+pub proof fn part_of_a_part(a: Cells, b: Cells, c: Cells) {
+  claim if a & ~b == 0 and b & ~c == 0 { a & ~c == 0 }
+}
+
+pub proof fn part_by_cells(a: Cells, b: Cells) {
+  require every cell in 0..64 { not has(a, cell) or has(b, cell) }
+  claim a & ~b == 0
+}
+
+pub proof fn apart_by_cells(a: Cells, b: Cells) {
+  require every cell in 0..64 { not has(a, cell) or not has(b, cell) }
+  claim a & b == 0
+}
+
+pub proof fn has_if_part(a: Cells, b: Cells, cell: Cell) {
+  claim if a & ~b == 0 and has(a, cell) { has(b, cell) }
+}
+
+pub proof fn part_of_both(part: Cells, a: Cells, b: Cells) {
+  claim if part & ~a == 0 and part & ~b == 0 { part & ~(a & b) == 0 }
+}
+
+pub proof fn union_is_within(a: Cells, b: Cells, whole: Cells) {
+  claim if a & ~whole == 0 and b & ~whole == 0 { (a | b) & ~whole == 0 }
+}
+
+pub proof fn union_has_both(a: Cells, b: Cells, part: Cells) {
+  claim if part & ~a == 0 or part == b { part & ~(a | b) == 0 }
+}

@@ -1,0 +1,37 @@
+// Puts together the permanent discs of the two sides.
+part of position
+
+proof fn placing_keeps_permanent_discs(position: Position, next: Position, cell: Cell) {
+  spec (own, enemy) = (position.discs(position.turn), position.discs(position.turn.other()))
+  spec turned = flips.flipped(own, enemy, cell)
+
+  require grid.has(position.empty(), cell), next.board == position.board
+  require next.discs(position.turn) == own | turned | grid.only(cell),
+    next.discs(position.turn.other()) == enemy & ~turned
+
+  claim position.permanent() & ((position.black ^ next.black) | ~next.permanent()) == 0
+
+  shape = Shape.new(position.board)
+  shape.permanent_discs_stay(own, enemy, cell)
+  (black, white) = (
+    shape.permanent(position.black, position.white),
+    shape.permanent(position.white, position.black),
+  )
+  (next_black, next_white) =
+    (shape.permanent(next.black, next.white), shape.permanent(next.white, next.black))
+  prove position.permanent() == black | white and next.permanent() == next_black | next_white
+  both_sides_keep(position, next, black, white, next_black, next_white)
+}
+
+proof fn both_sides_keep(
+  position: Position,
+  next: Position,
+  black: Cells,
+  white: Cells,
+  next_black: Cells,
+  next_white: Cells,
+) {
+  require black & ~(position.black & next.black & next_black) == 0
+  require white & ~(position.white & next.white & next_white) == 0
+  claim (black | white) & ((position.black ^ next.black) | ~(next_black | next_white)) == 0
+}
