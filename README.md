@@ -77,7 +77,7 @@ These hold for a `Position`'s moves, on every board (proved.stet):
 - A flipped disc is in a straight line from the move with no hole between them, so no flip crosses a hole or wraps around an edge.
 - A pass is accepted exactly when the player can't place a disc and the opponent can. It changes only the turn.
 
-It's also proved that the functions with which the search lists placements and finds flips follow the same rules, and that a game in which the enemy keeps a set of discs can't end above the bound that pruning takes from that set.
+It's also proved that the functions with which the search lists placements and finds flips follow the same rules, and that perfect play can't beat the bound that pruning takes from the enemy's permanent discs.
 
 Making a move is proved never to panic. In the search, some indexes and sums are checked at run time.
 

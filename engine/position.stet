@@ -3,6 +3,8 @@ part proofs/position
 
 import ./flips
 import ./grid { Cell, Cells }
+import ./margins
+import ./perfect
 import ./permanent { Shape }
 
 pub type Side = black | white
@@ -67,6 +69,11 @@ pub fn Position.margin(self, side: Side) -> Int {
   @discs(side).count_ones() - @discs(side.other()).count_ones()
 }
 
+// The final margin of the player to move, if both play their best. proved.stet shows that it is.
+pub spec fn Position.perfect_margin(self) -> Int {
+  perfect.margin(@board, @discs(@turn), @discs(@turn.other()))
+}
+
 // Returns the cells where the side could place a disc, if it were its turn.
 pub fn Position.placements(self, side: Side) -> Cells {
   flips.placements(@discs(side), @discs(side.other()), @empty())
@@ -101,6 +108,14 @@ pub fn Position.moves(self) -> List<Move> {
   grid.list(cells).map(cell => Move.place(cell))
 }
 
+// The discs that the player to move and the opponent would have.
+pub spec fn Position.discs_after(self, move: Move) -> (Cells, Cells) {
+  (own, enemy) = (@discs(@turn), @discs(@turn.other()))
+  :place(cell) = move else return (own, enemy)
+  turned = flips.flipped(own, enemy, cell)
+  (own | turned | grid.only(cell), enemy & ~turned)
+}
+
 // Returns the position that a move leads to.
 pub fn Position.after(self, move: Move) -> Position fails IllegalMove {
   claim never panics
@@ -108,6 +123,12 @@ pub fn Position.after(self, move: Move) -> Position fails IllegalMove {
   // A permanent disc doesn't flip, and is still marked afterward, so no later move flips it either.
   claim if succeeds {
     @permanent() & ((@black ^ result.black) | ~result.permanent()) == 0
+  }
+
+  claim if succeeds {
+    result.board == @board
+      and result.turn == @turn.other()
+      and (result.discs(@turn), result.discs(result.turn)) == @discs_after(move)
   }
 
   if @is_over() { fail :game_over }

@@ -35,3 +35,13 @@ proof fn both_sides_keep(
   require white & ~(position.white & next.white & next_white) == 0
   claim (black | white) & ((position.black ^ next.black) | ~(next_black | next_white)) == 0
 }
+
+pub proof fn Position.placements_are_the_moves(self, side: Side) {
+  spec (own, enemy) = (@discs(side), @discs(side.other()))
+  claim perfect.is_moves(@board, own, enemy, @placements(side))
+  claim (@placements(side) == 0)
+    == (perfect.best_placing(@board, own, enemy, 64) == margins.no_margin)
+
+  perfect.placements_are_the_moves(@board, own, enemy, @placements(side))
+  perfect.no_moves_means_no_placing(@board, own, enemy, @placements(side))
+}
