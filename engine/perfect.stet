@@ -114,3 +114,40 @@ pub proof fn no_moves_means_no_placing(board: Cells, own: Cells, enemy: Cells, m
   best_is_the_highest(board, own, enemy, 64)
   if moves != 0 { prove has(moves, grid.first(moves)) }
 }
+
+// A probe's answer is true: see margins.stet.
+pub spec fn is_bound(margin: Int, bar: Int, bound: Int) -> Bool {
+  if bound > bar { margin >= bound } else { margin <= bound }
+}
+
+// A side that can place a disc has the margin of its best placement, and one that can't has to
+// pass.
+pub proof fn place_or_pass(board: Cells, own: Cells, enemy: Cells) {
+  spec best = best_placing(board, own, enemy, 64)
+  claim margin(board, own, enemy)
+    == if best != no_margin {
+      best
+    } else if best_placing(board, enemy, own, 64) != no_margin {
+      -margin(board, enemy, own)
+    } else {
+      own.count_ones() - enemy.count_ones()
+    }
+
+  unfold margin(board, own, enemy)
+  unfold margin(board, enemy, own)
+}
+
+// What a placement on an empty cell leads to.
+pub proof fn placing_on(board: Cells, own: Cells, enemy: Cells, cell: Cell) {
+  require is_empty(board, own, enemy, cell)
+
+  spec turned = flipped(own, enemy, cell)
+  spec (next_own, next_enemy) = (enemy & ~turned, own | turned | only(cell))
+  claim is_position(board, next_own, next_enemy)
+  claim board & ~(next_own | next_enemy) == board & ~(own | enemy) & ~only(cell)
+  claim placing(board, own, enemy, cell)
+    == if turned == 0 { no_margin } else { -margin(board, next_own, next_enemy) }
+
+  placing_fills_a_cell(board, own, enemy, cell, turned)
+  unfold placing(board, own, enemy, cell)
+}

@@ -18,6 +18,11 @@ pub data Pruner {
   cutoffs: Int = 0,
 }
 
+// It's for this board, and all that it remembers is true.
+pub spec fn Pruner.is_true(self, board: Cells) -> Bool {
+  @shape.board == board and @recent.is_true(board)
+}
+
 // It's seldom worth finding the enemy's permanent discs unless it could spare this many of them.
 // A ceiling that barely reaches the bar is also a weak bound, which can cost the search a probe.
 const spare_discs = 8

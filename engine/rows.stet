@@ -1,5 +1,7 @@
 // Rows of eight words, which a `simd fn` keeps in vectors. The search puts a move in each lane.
-import ./grid { Cells }
+part proofs/rows
+
+import ./grid { Cells, first, has, only }
 
 pub type Lane = Int where 0 <= it < 8
 pub type Row = [u64; 8]
@@ -14,8 +16,12 @@ pub inline fn row(word: fn(Lane) -> u64) -> Row {
 
 // Returns a bit for each lane that passes the test.
 pub inline fn lanes_where(passes: fn(Lane) -> Bool) -> u8 {
+  claim every lane in 0..8 { has(result, lane) == passes(lane) }
+
   var found: u8 = 0
   for lane in 0..8 {
+    invariant every done in 0..8 { has(found, done) == (done < lane and passes(done)) }
+
     found |= if passes(lane) { u8(1) << lane } else { 0 }
   }
 
@@ -23,6 +29,9 @@ pub inline fn lanes_where(passes: fn(Lane) -> Bool) -> u8 {
 }
 
 pub inline fn least(words: Row) -> u64 {
+  claim every lane in 0..8 { result <= words[lane] }
+  claim any lane in 0..8 { result == words[lane] }
+
   fours = row(lane => min(words[lane], words[lane ^ 4]))
   twos = row(lane => min(fours[lane], fours[lane ^ 2]))
   row(lane => min(twos[lane], twos[lane ^ 1]))[0]
@@ -37,10 +46,24 @@ fn build_drops() -> [Row; 7] {
   built
 }
 
+pub spec fn lowest(cells: Cells) -> Cells { cells & (0 -% cells) }
+
+pub spec fn without_lowest(cells: Cells, count: Int) -> Cells {
+  opaque
+  if count <= 0 { return cells }
+  rest = without_lowest(cells, count - 1)
+  rest & (rest -% 1)
+}
+
 // Puts each of a set's first eight cells in a lane of its own. Any lanes after those get no cell.
 pub inline fn one_each(cells: Cells) -> Row {
+  claim every lane in 0..8 { result[lane] == lowest(without_lowest(cells, lane)) }
+
   var rest = [cells; 8]
   for round in 0..7 {
+    invariant every lane in 0..8 { rest[lane] == without_lowest(cells, min(lane, round)) }
+
+    prove every lane in 0..8 { drops[round][lane] == u64(lane > round) } by { cases round, lane }
     rest = row(lane => rest[lane] & (rest[lane] -% drops[round][lane]))
   }
 

@@ -36,3 +36,18 @@ pub proof fn union_is_within(a: Cells, b: Cells, whole: Cells) {
 pub proof fn union_has_both(a: Cells, b: Cells, part: Cells) {
   claim if part & ~a == 0 or part == b { part & ~(a | b) == 0 }
 }
+
+pub proof fn counts_add_up(whole: Cells, a: Cells, b: Cells) {
+  require a & b == 0, a | b == whole
+  claim whole.count_ones() == a.count_ones() + b.count_ones() by bits
+}
+
+pub proof fn one_fewer(cells: Cells, cell: Cell) {
+  require has(cells, cell)
+
+  spec rest = cells ^ only(cell)
+  claim rest == cells & ~only(cell), cells == only(cell) | rest, not has(rest, cell)
+  claim rest.count_ones() == cells.count_ones() - 1
+
+  counts_add_up(cells, only(cell), rest)
+}
