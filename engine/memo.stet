@@ -2,9 +2,15 @@
 // two that hash alike are never confused.
 import ./grid { Cell, Cells }
 import ./margins { Bar, Margin }
+import ./perfect { margin, placing }
 
 // The margin is from `low` to `high`. `cell` is a move that reaches `low`, if one is known.
 pub data Known { low: i8 = -64, high: i8 = 64, cell: u8? = none }
+
+pub spec fn Known.is_true(self, board: Cells, own: Cells, enemy: Cells) -> Bool {
+  -64 <= @low <= margin(board, own, enemy) <= @high
+    and if @cell is some(cell) { cell < 64 and placing(board, own, enemy, cell) >= @low }
+}
 
 // What a probe has shown, given the move that it ended on.
 pub inline fn Known.of(bound: Margin, bar: Bar, cell: Cell?) -> Known {
@@ -30,6 +36,12 @@ pub inline fn Known.bound(self, bar: Bar) -> Margin? {
 
 pub data Entry { own: Cells, enemy: Cells, known: Known }
 
+pub spec fn Entry.is_true(self, board: Cells) -> Bool { @known.is_true(board, @own, @enemy) }
+
+pub spec fn are_true(entries: [Entry], board: Cells) -> Bool {
+  every entry in entries { entry.is_true(board) }
+}
+
 // A bucket is one cache line, with room for three positions.
 type Bucket {
   own: [Cells; 3] = [0; 3],
@@ -41,8 +53,19 @@ pub const bucket_bytes = 64
 
 pub type Memo { buckets: List<Bucket> } where buckets.size > 0
 
+// All that it remembers is true on this board.
+pub spec fn Memo.is_true(self, board: Cells) -> Bool {
+  opaque
+  every bucket in @buckets {
+    every at in 0..3 {
+      bucket.known[at].is_true(board, bucket.own[at], bucket.enemy[at])
+    }
+  }
+}
+
 pub fn Memo.new(bucket_count: Size) -> Memo {
   require bucket_count > 0
+  claim every board: Cells { result.is_true(board) }
 
   Memo { buckets: List.filled(bucket_count, Bucket {}) }
 }
@@ -50,6 +73,8 @@ pub fn Memo.new(bucket_count: Size) -> Memo {
 pub inline fn Memo.prefetch(self, own: Cells, enemy: Cells) { @buckets.prefetch(@slot(own, enemy)) }
 
 pub inline fn Memo.get(self, own: Cells, enemy: Cells) -> Known {
+  claim every board: Cells { not @is_true(board) or result.is_true(board, own, enemy) }
+
   bucket = @buckets[@slot(own, enemy)]
   if bucket.find(own, enemy) is some(at) { bucket.known[at] } else { Known {} }
 }
@@ -57,6 +82,10 @@ pub inline fn Memo.get(self, own: Cells, enemy: Cells) -> Known {
 // Adds to what's known of the entry's position. A new one replaces the one with the most discs,
 // which is the cheapest to search again.
 pub inline fn Memo.learn(edit self, entry: Entry) {
+  claim every board: Cells {
+    if (old self).is_true(board) and entry.is_true(board) { @is_true(board) }
+  }
+
   slot = @slot(entry.own, entry.enemy)
   edit bucket = @buckets[slot]
   if bucket.find(entry.own, entry.enemy) is some(at) {
@@ -83,8 +112,17 @@ pub inline fn index_of(own: Cells, enemy: Cells, size: Size) -> Int {
 }
 
 inline fn Bucket.find(self, own: Cells, enemy: Cells) -> Int? {
+  claim if result is some(at) { 0 <= at < 3 and @own[at] == own and @enemy[at] == enemy }
+
   var found = 0
   for at in 0..3 {
+    invariant 0 <= found < 1 << at
+    invariant every done in 0..3 {
+      (found >> done) & 1 == 0 or (@own[done] == own and @enemy[done] == enemy)
+    }
+
+    prove ((@own[at] ^ own) | (@enemy[at] ^ enemy) == 0)
+      == (@own[at] == own and @enemy[at] == enemy)
     found |= Int((@own[at] ^ own) | (@enemy[at] ^ enemy) == 0) << at
   }
 

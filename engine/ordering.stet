@@ -1,7 +1,7 @@
 // Guesses which moves will cut a search short. A bad guess costs time, and never changes an answer.
 //
 // The weights here are those that gave the smallest searches of random endings.
-import ./children { Child, judge }
+import ./children { Child, are_alike, judge }
 import ./grid { Cells, spread }
 import ./lookahead { Lookahead, beyond }
 import ./margins { Bar }
@@ -32,6 +32,8 @@ pub inline fn weigh(
   parent: Child,
   bar: Bar,
 ) {
+  claim are_alike(old children, children)
+
   empty = shape.board & ~(parent.own | parent.enemy)
   if empty.count_ones() >= judged_cells {
     weigh_by_network(edit children, edit ahead, shape, parent, bar)
@@ -60,6 +62,8 @@ simd fn weigh_by_network(
   parent: Child,
   bar: Bar,
 ) {
+  claim are_alike(old children, children)
+
   judge(edit children, shape, parent)
   empty = shape.board & ~(parent.own | parent.enemy)
   depth = ((empty.count_ones() - lookahead_cells + 2) / 2).clamp(0, deepest_look)

@@ -1,0 +1,66 @@
+// Why a probe's tree stays true as its branches are answered.
+part of probes
+
+spec fn is_best_so_far(
+  branches: [Probe],
+  count: Int,
+  best: Int,
+  placed: Cells,
+  is_waiting: Bool,
+) -> Bool {
+  (every at, branch in branches {
+    at >= count or if branch.bound is some(bound) { -bound <= best } else { is_waiting }
+  })
+    and (best == no_margin
+      or any branch in branches { branch.bound == -best and branch.position.enemy == placed })
+}
+
+// The bound is true, and if it passes the bar, the placement reaches it.
+spec fn is_answer(probe: Probe, board: Cells, bar: Bar, bound: Int, placed: Cells) -> Bool {
+  position = probe.position
+  is_bound(position.margin(board), bar, bound)
+    and (bound <= bar
+      or position.moves == 0
+      or (placed != 0 and placing(board, position.own, position.enemy, first(placed)) >= bound))
+}
+
+proof fn best_is_the_answer(
+  probe: Probe,
+  board: Cells,
+  bar: Bar,
+  best: Int,
+  placed: Cells,
+  is_waiting: Bool,
+) {
+  require probe.is_true(board, bar), not probe.branches.is_empty(), best > bar or not is_waiting
+  require is_best_so_far(probe.branches, probe.branches.size, best, placed, is_waiting)
+  claim is_answer(probe, board, bar, best, placed & probe.position.moves)
+
+  unfold probe.is_true(board, bar)
+  unfold probe.position.has_children(board, positions_of(probe.branches))
+  prove every at, branch in probe.branches {
+    positions_of(probe.branches)[at] == branch.position
+      and probe.position.leads_to(board, branch.position)
+      and if branch.bound is some(bound) {
+        is_bound(branch.position.margin(board), -1 - bar, bound)
+      }
+  } by {
+    unfold branch.is_true(board, -1 - bar)
+  }
+}
+
+pub proof fn branch_is_replaced(before: Probe, after: Probe, board: Cells, bar: Bar, index: Int) {
+  require before.is_true(board, bar),
+    0 <= index < before.branches.size,
+    after.branches.size == before.branches.size
+  require after.position == before.position, after.bound == before.bound, after.cell == before.cell
+  require every at, branch in after.branches { at == index or branch == before.branches[at] }
+  require after.branches[index].position == before.branches[index].position,
+    after.branches[index].is_true(board, -1 - bar)
+  claim after.is_true(board, bar)
+
+  prove positions_of(after.branches) == positions_of(before.branches)
+
+  unfold before.is_true(board, bar)
+  unfold after.is_true(board, bar)
+}
