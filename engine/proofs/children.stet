@@ -127,3 +127,16 @@ pub proof fn Child.any_order_does(self, board: Cells, before: [Child], after: [C
   require @has_children(board, before), is_permutation(after, before)
   claim @has_children(board, after)
 }
+
+pub proof fn Child.passing_is_the_move(self, board: Cells, replies: Cells) {
+  require @is_on(board), @moves == 0, is_moves(board, @enemy, @own, replies)
+  claim if replies == 0 {
+    @margin(board) == @own.count_ones() - @enemy.count_ones()
+  } else {
+    @has_children(board, [Child { own: @enemy, enemy: @own, moves: replies }])
+  }
+
+  perfect.no_moves_means_no_placing(board, @own, @enemy, @moves)
+  perfect.no_moves_means_no_placing(board, @enemy, @own, replies)
+  perfect.place_or_pass(board, @own, @enemy)
+}

@@ -64,3 +64,26 @@ pub proof fn branch_is_replaced(before: Probe, after: Probe, board: Cells, bar: 
   unfold before.is_true(board, bar)
   unfold after.is_true(board, bar)
 }
+
+// Only its branches have changed, and they're true and for the same positions.
+pub spec fn Probe.has_advanced_from(self, before: Probe, board: Cells, bar: Int) -> Bool {
+  @position == before.position
+    and @bound == before.bound
+    and @cell == before.cell
+    and @branches.size == before.branches.size
+    and every at, branch in @branches {
+      branch.position == before.branches[at].position and branch.is_true(board, -1 - bar)
+    }
+}
+
+pub proof fn advancing_keeps_it_true(before: Probe, after: Probe, board: Cells, bar: Int) {
+  about before.is_true(board, bar), after.is_true(board, bar)
+
+  require before.is_true(board, bar), after.has_advanced_from(before, board, bar)
+
+  claim after.is_true(board, bar)
+
+  prove positions_of(after.branches) == positions_of(before.branches)
+  unfold before.is_true(board, bar)
+  unfold after.is_true(board, bar)
+}
