@@ -43,11 +43,17 @@ pub fn name(cell: Cell) -> Text { grid.name(cell) }
 
 // Finds the exact final margin of the player to move, and a line of perfect play that reaches it.
 pub fn solve(start: Position, options: Options = Options {}) -> Solution fails TooManyPositions {
+  claim if succeeds {
+    result.is_exact(start) and result.permanent == start.permanent()
+  }
+
   solver.solve(start, options)
 }
 
 // Finds the exact final margin of every legal move, and lists the best first.
 pub fn score_moves(start: Position, options: Options = Options {}) -> List<ScoredMove>
     fails TooManyPositions {
+  claim if succeeds { solver.are_exact(result, start) }
+
   solver.score_moves(start, options)
 }

@@ -108,24 +108,16 @@ pub proof fn search_flips_as_a_position_does(position: Position, placed: Cell) {
 pub proof fn a_finished_game_has_its_margin(position: Position) {
   claim if position.is_over() { position.perfect_margin() == position.margin(position.turn) }
 
-  position.placements_are_the_moves(:black)
-  position.placements_are_the_moves(:white)
-  unfold perfect.margin(
-    position.board,
-    position.discs(position.turn),
-    position.discs(position.turn.other()),
-  )
+  position.is_over_has_its_margin()
 }
 
 pub proof fn no_move_beats_perfect_play(position: Position, move: Move) {
-  spec (own, enemy) = (position.discs(position.turn), position.discs(position.turn.other()))
   claim if try_move(position, move) is some(next) {
     -next.perfect_margin() <= position.perfect_margin()
   }
 
-  margin_of_a_move(position, move)
-  perfect.best_is_the_highest(position.board, own, enemy, 64)
-  unfold perfect.margin(position.board, own, enemy)
+  position.margin_of_a_move(move)
+  position.no_move_is_better()
 }
 
 pub proof fn some_move_is_perfect(position: Position) {
@@ -134,43 +126,18 @@ pub proof fn some_move_is_perfect(position: Position) {
     or is_perfect(position, :pass)
     or any cell in 0..64 { is_perfect(position, :place(cell)) }
 
-  margin_of_a_move(position, :pass)
+  position.margin_of_a_move(:pass)
   position.placements_are_the_moves(position.turn)
   perfect.best_is_the_highest(position.board, own, enemy, 64)
-  unfold perfect.margin(position.board, own, enemy)
+  perfect.place_or_pass(position.board, own, enemy)
   prove every cell in 0..64 {
-    position.placements(position.turn) == 0
-      or perfect.placing(position.board, own, enemy, cell) != position.perfect_margin()
+    perfect.placing(position.board, own, enemy, cell) != position.perfect_margin()
       or is_perfect(position, :place(cell))
   } by {
-    margin_of_a_move(position, :place(cell))
+    position.margin_of_a_move(:place(cell))
   }
 }
 
 spec fn is_perfect(position: Position, move: Move) -> Bool {
   try_move(position, move) is some(next) and -next.perfect_margin() == position.perfect_margin()
-}
-
-proof fn margin_of_a_move(position: Position, move: Move) {
-  spec (own, enemy) = (position.discs(position.turn), position.discs(position.turn.other()))
-  spec reached = if try_move(position, move) is some(next) { -next.perfect_margin() } else { -65 }
-  claim reached == match move {
-    :place(cell) => perfect.placing(position.board, own, enemy, cell)
-    :pass => if position.is_over() or position.placements(position.turn) != 0 {
-      -65
-    } else {
-      position.perfect_margin()
-    }
-  }
-
-  position.placements_are_the_moves(:black)
-  position.placements_are_the_moves(:white)
-  if move is :place(cell) {
-    placing_has_to_trap(position, cell)
-    search_flips_as_a_position_does(position, cell)
-    unfold perfect.placing(position.board, own, enemy, cell)
-  } else {
-    unfold perfect.margin(position.board, own, enemy)
-    unfold perfect.margin(position.board, enemy, own)
-  }
 }

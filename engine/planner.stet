@@ -9,7 +9,7 @@ import ./ordering { judged_cells }
 import ./probes { Probe }
 
 // A doubt of 0 is for a branch that's certain to be needed, and each 11 more halves that chance.
-pub data Pick { root: Size, path: List<u8>, bar: Bar, doubt: Int }
+pub data Pick { root: Size, path: List<u8>, doubt: Int }
 
 const sure_doubt = 4
 const most_doubt = 400
@@ -55,7 +55,7 @@ fn Planner.visit(edit self, root: Size, probe: Probe, bar: Bar, doubt: Int) {
   empties = probe.position.empties(@board)
   if probe.branches.is_empty() or empties < @split_cells {
     if not probe.branches.is_empty() { @next_split = max(@next_split, empties) }
-    @picks.push(Pick { root, path: @path, bar, doubt })
+    @picks.push(Pick { root, path: @path, doubt })
     return
   }
 

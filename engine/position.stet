@@ -165,3 +165,10 @@ pub fn Position.after(self, move: Move) -> Position fails IllegalMove {
   proof placing_keeps_permanent_discs(self, next, cell)
   next
 }
+
+// The same, or none if the move is illegal.
+pub spec fn Position.if_legal(self, move: Move) -> Position? { try_move(self, move) }
+
+fn try_move(position: Position, move: Move) -> Position? {
+  position.after(move) catch _ { none }
+}

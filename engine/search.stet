@@ -10,9 +10,10 @@ import ./lookahead { Lookahead }
 import ./margins { Bar, Margin }
 import ./memo { Entry, Memo }
 import ./ordering
+import ./perfect { placing }
 import ./permanent { Shape }
 import ./planner
-import ./probes { Probe }
+import ./probes { Probe, bar_below }
 import ./pruning { Pruner }
 import ./recent { Recent }
 import ./worker { Job, Worker }
@@ -38,6 +39,36 @@ pub type Search {
 
   // How many positions each worker searches in a round, at the least.
   shortest_round: Int = 4000,
+}
+
+// It's for this board, it's between rounds, and all that it remembers is true.
+pub spec fn Search.is_true(self, board: Cells) -> Bool {
+  opaque
+  @shape.board == board
+    and @shared.is_true(board)
+    and every worker in @workers { worker.is_true(board) and worker.jobs.is_empty() }
+}
+
+// The probes are true for their bars, and are still for the positions that they were for.
+spec fn are_true(probes: [Probe], before: [Probe], board: Cells, bars: [Bar]) -> Bool {
+  probes.size == before.size and probes.size == bars.size and every root, probe in probes {
+    probe.is_true(board, bars[root]) and probe.position == before[root].position
+  }
+}
+
+spec fn is_lent(job: Job, board: Cells, bars: [Bar]) -> Bool {
+  job.root < bars.size
+    and job.bar == bar_below(bars[job.root], job.path.size)
+    and job.probe.is_true(board, job.bar)
+}
+
+// Only the workers from `start` up to `end` have jobs, and those are true.
+spec fn are_busy(workers: [Worker], start: Int, end: Int, board: Cells, bars: [Bar]) -> Bool {
+  every number, worker in workers {
+    worker.is_true(board)
+      and (start <= number < end or worker.jobs.is_empty())
+      and every job in worker.jobs { is_lent(job, board, bars) }
+  }
 }
 
 pub data Options {
@@ -68,6 +99,7 @@ TooManyPositions is Shown {
 
 pub fn Search.new(board: Cells, empty_count: Int, options: Options) -> Search {
   require 0 <= empty_count <= 64
+  claim result.is_true(board)
 
   // Trees more than double with each empty cell, and larger tables than these would save little.
   scale = 1 << min(empty_count, 48)
@@ -93,11 +125,41 @@ pub fn Search.cutoffs(self) -> Int { @workers.sum(worker => worker.pruner.cutoff
 
 // Returns the margin of perfect play from each position, by moving its bar until two bounds meet.
 pub fn Search.margins(edit self, positions: [Child]) -> List<Int> {
+  spec board = old @shape.board
+  proved require @is_true(board), every position in positions { position.is_on(board) }
+  claim if succeeds {
+    @is_true(board)
+      and result.size == positions.size
+      and every root, margin in result { margin == positions[root].margin(board) }
+  }
+
   var bars = @first_bars(positions), probes = positions.map(position => Probe { position })
   var lows = List.filled(positions.size, -64), highs = List.filled(positions.size, 64)
   while lows != highs {
+    invariant @is_true(board)
+    invariant lows.size == positions.size,
+      highs.size == positions.size,
+      bars.size == positions.size,
+      probes.size == positions.size
+    invariant every at, position in positions {
+      lows[at] <= position.margin(board) <= highs[at]
+        and probes[at].position == position
+        and probes[at].is_true(board, bars[at])
+    }
+
     @run_round(edit probes, bars)
     for root, edit probe in probes {
+      invariant lows.size == positions.size,
+        highs.size == positions.size,
+        bars.size == positions.size,
+        probes.size == positions.size
+      invariant every at, position in positions {
+        lows[at] <= position.margin(board) <= highs[at]
+          and probes[at].position == position
+          and probes[at].is_true(board, bars[at])
+      }
+
+      proof unfold probe.is_true(board, bars[root])
       bound = probe.bound else continue
       if lows[root] == highs[root] { continue }
       is_above = bound > bars[root]
@@ -113,18 +175,34 @@ pub fn Search.margins(edit self, positions: [Child]) -> List<Int> {
 
 // Returns a placement that reaches the margin of perfect play. The position has to have one.
 pub fn Search.best_cell(edit self, position: Child, margin: Margin) -> Cell {
+  spec board = old @shape.board
+  proved require @is_true(board), position.is_on(board), position.moves != 0
+  claim if succeeds {
+    @is_true(board) and placing(board, position.own, position.enemy, result) >= margin
+  }
+
   known = @shared.get(position.own, position.enemy)
   if known.low == margin and known.cell is some(cell) { return cell }
 
   var probes = [Probe { position }]
   @workers[0].branch(@shared, edit probes[0], known.cell, margin - 1)
-  while probes[0].bound is none { @run_round(edit probes, [margin - 1]) }
+  while probes[0].bound is none {
+    invariant @is_true(board), probes[0].position == position, probes[0].is_true(board, margin - 1)
+
+    @run_round(edit probes, [margin - 1])
+  }
+
+  proof unfold probes[0].is_true(board, margin - 1)
   if probes[0].bound != margin { panic("the best move reaches the margin of perfect play") }
   probes[0].cell else panic("a probe that passes the bar has the move that did")
 }
 
 // Each worker guesses for its share of the positions.
 fn Search.first_bars(edit self, positions: [Child]) -> List<Bar> {
+  spec board = old @shape.board
+  proved require @is_true(board)
+  claim @is_true(board), result.size == positions.size
+
   var bars = List<Bar>.filled(positions.size, 0)
   if positions.is_empty() { return bars }
   share = positions.size.ceil_div(@workers.size)
@@ -141,9 +219,15 @@ fn Search.first_bars(edit self, positions: [Child]) -> List<Bar> {
 }
 
 fn Search.run_round(edit self, edit probes: [Probe], bars: [Bar]) {
+  spec board = old @shape.board
+  proved require @is_true(board), are_true(probes, probes, board, bars)
+  claim @is_true(board), are_true(probes, old probes, board, bars)
+
   // The last few cells take no time, so they need no plan, and are searched even past the limit.
   if probes.all(probe => probe.position.empties(@shape.board) <= last_cells.most_cells) {
     for root, edit probe in probes {
+      invariant @is_true(board), are_true(probes, old probes, board, bars)
+
       if probe.bound is none { @workers[0].advance(@shared, edit probe, bars[root], 0) }
     }
 
@@ -154,26 +238,31 @@ fn Search.run_round(edit self, edit probes: [Probe], bars: [Bar]) {
   picks = planner.pick(probes, bars, @shape.board, @workers.size)
   busy_count = min(picks.size, @workers.size)
   for at, pick in take picks {
+    invariant are_true(probes, old probes, board, bars),
+      are_busy(@workers, 0, busy_count, board, bars)
+
     probe = probes[pick.root].lend(pick.path)
     @workers[at % busy_count].jobs.push(Job {
       root: pick.root,
       path: pick.path,
-      bar: pick.bar,
+      bar: bar_below(bars[pick.root], pick.path.size),
       probe,
     })
   }
 
   shared = @shared
-  @workers[..busy_count].parallel_each((_, edit worker) => worker.work(shared, share))
+  @workers[..busy_count].parallel_each((_, edit worker) => {
+    invariant are_busy(@workers, 0, busy_count, board, bars)
 
-  for edit worker in @workers[..busy_count] {
-    while worker.jobs.pop() is some(job) {
-      probes[job.root].restore(job.path, job.probe, bars[job.root], edit worker.learned)
-    }
+    worker.work(shared, share)
+  })
 
-    for entry in worker.learned { @shared.prefetch(entry.own, entry.enemy) }
-    for entry in worker.learned { @shared.learn(entry) }
-    worker.learned.clear()
+  for number, edit worker in @workers[..busy_count] {
+    invariant are_true(probes, old probes, board, bars),
+      are_busy(@workers, number, busy_count, board, bars)
+    invariant @shared.is_true(board)
+
+    hand_in(edit worker, edit probes, edit @shared, bars)
   }
 
   // The limit mustn't shorten a round. That would change the search, which could then need more
@@ -181,4 +270,31 @@ fn Search.run_round(edit self, edit probes: [Probe], bars: [Bar]) {
   if @max_positions is some(max_positions) and @positions() > max_positions {
     fail TooManyPositions { max_positions }
   }
+}
+
+// Puts back a worker's branches, and shares what it has learned.
+fn hand_in(edit worker: Worker, edit probes: [Probe], edit shared: Memo, bars: [Bar]) {
+  spec board = old worker.pruner.shape.board
+  proved require worker.is_true(board), shared.is_true(board), are_true(probes, probes, board, bars)
+  proved require every job in worker.jobs { is_lent(job, board, bars) }
+  claim worker.is_true(board),
+    shared.is_true(board),
+    are_true(probes, old probes, board, bars),
+    worker.jobs.is_empty()
+
+  while worker.jobs.pop() is some(job) {
+    invariant worker.is_true(board), are_true(probes, old probes, board, bars)
+    invariant every left in worker.jobs { is_lent(left, board, bars) }
+
+    probes[job.root].restore(job.path, job.probe, bars[job.root], edit worker.learned)
+  }
+
+  for entry in worker.learned { shared.prefetch(entry.own, entry.enemy) }
+  for entry in worker.learned {
+    invariant shared.is_true(board)
+
+    shared.learn(entry)
+  }
+
+  worker.learned.clear()
 }

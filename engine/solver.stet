@@ -23,15 +23,54 @@ pub data Solution {
 // The margin is that of the player who makes the move, after perfect play from there on.
 pub data ScoredMove { move: Move, margin: Int }
 
+// Where the moves lead, if each is legal and keeps the margin of perfect play.
+pub spec fn after_perfect_play(start: Position, moves: [Move]) -> Position? {
+  move = moves.last() else return start
+  before = try after_perfect_play(start, moves[..moves.size - 1])
+  next = try before.if_legal(move)
+  if -next.perfect_margin() == before.perfect_margin() { next } else { none }
+}
+
+// Its margin is that of perfect play, and its moves play perfectly to the end of the game.
+pub spec fn Solution.is_exact(self, start: Position) -> Bool {
+  @margin == start.perfect_margin()
+    and after_perfect_play(start, @moves) is some(end)
+    and end.is_over()
+    and end.margin(start.turn) == @margin
+}
+
+// They're the legal moves, each with the margin of perfect play after it, and the best is first.
+pub spec fn are_exact(scored: [ScoredMove], position: Position) -> Bool {
+  is_permutation(scored.map(entry => entry.move), position.moves())
+    and (every entry in scored {
+      position.if_legal(entry.move) is some(next) and entry.margin == -next.perfect_margin()
+    })
+    and every at in 1..scored.size { scored[at - 1].margin >= scored[at].margin }
+}
+
 pub fn solve(start: Position, options: Options = Options {}) -> Solution {
+  claim if succeeds {
+    result.is_exact(start) and result.permanent == start.permanent()
+  }
+
   var search = search_for(start, options), position = start, moves = List<Move>()
   margin = search.margins([seen(start)])[0]
   while not position.is_over() {
+    invariant search.is_true(start.board), position.board == start.board
+    invariant after_perfect_play(start, moves) == position
+    invariant position.perfect_margin()
+      == if position.turn == start.turn { margin } else { -margin }
+
+    spec earlier = moves
     move =
       best_move(edit search, position, if position.turn == start.turn { margin } else { -margin })
     moves.push(move)
+    prove moves[..moves.size - 1] == earlier
+    proof position.margin_of_a_move(move)
     position = played(position, move)
   }
+
+  proof position.is_over_has_its_margin()
 
   Solution {
     margin,
@@ -44,6 +83,8 @@ pub fn solve(start: Position, options: Options = Options {}) -> Solution {
 
 // Moves with equal margins stay in the order of their cells.
 pub fn score_moves(position: Position, options: Options = Options {}) -> List<ScoredMove> {
+  claim if succeeds { are_exact(result, position) }
+
   var search = search_for(position, options)
   moves = position.moves()
   margins = search.margins(moves.map(move => seen(played(position, move))))
@@ -52,20 +93,42 @@ pub fn score_moves(position: Position, options: Options = Options {}) -> List<Sc
 }
 
 fn search_for(position: Position, options: Options) -> Search {
+  claim result.is_true(position.board)
+
   Search.new(position.board, position.empty().count_ones(), options)
 }
 
 // Returns the position as the player to move sees it.
 fn seen(position: Position) -> Child {
+  claim result.is_on(position.board), result.margin(position.board) == position.perfect_margin()
+  claim result == Child {
+    own: position.discs(position.turn),
+    enemy: position.discs(position.turn.other()),
+    moves: position.placements(position.turn),
+  }
+
+  proof position.placements_are_the_moves(position.turn)
   (own, enemy) = (position.discs(position.turn), position.discs(position.turn.other()))
   Child { own, enemy, moves: position.placements(position.turn) }
 }
 
 fn best_move(edit search: Search, position: Position, margin: Int) -> Move {
+  proved require search.is_true(position.board),
+    margin == position.perfect_margin(),
+    not position.is_over()
+  claim if succeeds {
+    search.is_true(position.board) and position.margin_after(result) == margin
+  }
+
+  proof position.no_move_is_better()
   if position.placements(position.turn) == 0 { return :pass }
   :place(search.best_cell(seen(position), margin))
 }
 
 fn played(position: Position, move: Move) -> Position {
+  claim position.if_legal(move) == result,
+    result.board == position.board,
+    result.turn != position.turn
+
   position.after(move) catch _ { panic("the solver only makes legal moves") }
 }

@@ -1,6 +1,6 @@
 // Plays out endings on boards of many shapes, to give the network margins to learn.
 import random
-import ../engine/children { Child, judge, push_all }
+import ../engine/children { Child, judge, placements_are_the_moves, push_all }
 import ../engine/features { count_kinds }
 import ../engine/flips { flips }
 import ../engine/grid { Cells }
@@ -52,6 +52,11 @@ pub fn play(seed: u64) -> List<Sample> {
     game.play_well(2)
   }
 
+  if game.own & game.enemy != 0 or (game.own | game.enemy) & ~game.shape.board != 0 {
+    panic("each disc has a cell of its own")
+  }
+
+  proof placements_are_the_moves(game.shape.board, game.own, game.enemy)
   var search =
     Search.new(game.shape.board, min(game.empties(), solved_empties), Options { workers: 1 })
   var margin = search.margins([game.position()])[0]

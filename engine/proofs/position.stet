@@ -45,3 +45,49 @@ pub proof fn Position.placements_are_the_moves(self, side: Side) {
   perfect.placements_are_the_moves(@board, own, enemy, @placements(side))
   perfect.no_moves_means_no_placing(@board, own, enemy, @placements(side))
 }
+
+// The margin of a move for the side that makes it, or `no_margin` if it's illegal.
+pub spec fn Position.margin_after(self, move: Move) -> Int {
+  match move {
+    :place(cell) => perfect.placing(@board, @discs(@turn), @discs(@turn.other()), cell)
+    :pass => if @is_over() or @placements(@turn) != 0 {
+      margins.no_margin
+    } else {
+      @perfect_margin()
+    }
+  }
+}
+
+pub proof fn Position.margin_of_a_move(self, move: Move) {
+  spec (own, enemy) = (@discs(@turn), @discs(@turn.other()))
+  claim @margin_after(move)
+    == if @if_legal(move) is some(next) { -next.perfect_margin() } else { margins.no_margin }
+
+  @placements_are_the_moves(:black)
+  @placements_are_the_moves(:white)
+  if move is :place(cell) {
+    prove if grid.has(@empty(), cell) { flips.flipped(own, enemy, cell) == @flips(cell) }
+    prove grid.has(@placements(@turn), cell) == (@margin_after(move) != margins.no_margin)
+    unfold perfect.placing(@board, own, enemy, cell)
+  } else {
+    perfect.place_or_pass(@board, own, enemy)
+  }
+}
+
+pub proof fn Position.no_move_is_better(self) {
+  spec (own, enemy) = (@discs(@turn), @discs(@turn.other()))
+  claim every cell in 0..64 {
+    perfect.placing(@board, own, enemy, cell) <= @perfect_margin()
+  }
+
+  perfect.best_is_the_highest(@board, own, enemy, 64)
+  perfect.place_or_pass(@board, own, enemy)
+}
+
+pub proof fn Position.is_over_has_its_margin(self) {
+  claim if @is_over() { @perfect_margin() == @margin(@turn) }
+
+  @placements_are_the_moves(:black)
+  @placements_are_the_moves(:white)
+  perfect.place_or_pass(@board, @discs(@turn), @discs(@turn.other()))
+}
