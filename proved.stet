@@ -31,6 +31,8 @@ pub fn after_play(start: Position, moves: [Move]) -> Position {
 pub proof fn helpers_read_the_fields(position: Position, cell: Cell) {
   claim position.discs(:black) == position.black and position.discs(:white) == position.white
   claim position.turn.other() != position.turn
+  claim position.margin(:black) == position.black.count_ones() - position.white.count_ones()
+  claim position.margin(:white) == -position.margin(:black)
   claim has(position.board, cell) == rules.holds(position.board, cell / 8, cell % 8)
   claim has(position.empty(), cell)
     == (has(position.board, cell)
@@ -48,6 +50,15 @@ pub proof fn passes_only_when_stuck(position: Position) {
   // The code asks whether each side's set of placements is empty.
   flips.some_placement(own, enemy, position.empty())
   flips.some_placement(enemy, own, position.empty())  // This is for the end of the game.
+}
+
+pub proof fn over_only_when_both_are_stuck(position: Position) {
+  claim position.is_over()
+    == not (can_place(position.black, position.white, position.empty())
+      or can_place(position.white, position.black, position.empty()))
+
+  flips.some_placement(position.black, position.white, position.empty())
+  flips.some_placement(position.white, position.black, position.empty())
 }
 
 pub proof fn passing_changes_only_the_turn(position: Position) {

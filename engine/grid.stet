@@ -86,11 +86,12 @@ pub inline fn first(cells: Cells) -> Cell {
 
 // Lists the cells of a set, row by row.
 pub fn list(cells: Cells) -> List<Cell> {
-  claim result.size <= 64, every cell in result { has(cells, cell) }
+  claim result.size <= 64, every cell in 0..64 { result.has(cell) == has(cells, cell) }
 
   var found = List<Cell>()
   for cell in 0..64 {
     invariant found.size <= cell
+    invariant every other in 0..64 { found.has(other) == (other < cell and has(cells, other)) }
 
     if has(cells, cell) { found.push(cell) }
   }

@@ -51,6 +51,11 @@ IllegalMove is Shown {
 // Any arrangement of discs is accepted, even one that no game could reach.
 pub fn Position.new(board: Cells, black: Cells, white: Cells, turn: Side) -> Position
     fails SetupError {
+  claim fails == (black & white != 0 or (black | white) & ~board != 0)
+  claim if succeeds {
+    (result.board, result.black, result.white, result.turn) == (board, black, white, turn)
+  }
+
   doubled = black & white
   if doubled != 0 { fail SetupError.two_discs(grid.first(doubled)) }
   sunk = (black | white) & ~board
@@ -102,10 +107,16 @@ pub fn Position.is_over(self) -> Bool { @placements(:black) == 0 and @placements
 // Lists the legal moves. That's just a pass if no disc can be placed, and nothing if the game is
 // over.
 pub fn Position.moves(self) -> List<Move> {
+  claim every move: Move { result.has(move) == (@if_legal(move) is not none) }
+
+  proof moves_are_the_placements(self)
   if @is_over() { return [] }
   cells = @placements(@turn)
   if cells == 0 { return [:pass] }
-  grid.list(cells).map(cell => Move.place(cell))
+  listed = grid.list(cells).map(cell => Move.place(cell))
+  prove every at, cell in grid.list(cells) { listed[at] == :place(cell) }
+  prove every cell in 0..64 { listed.has(:place(cell)) == grid.has(cells, cell) }
+  listed
 }
 
 // The discs that the player to move and the opponent would have.

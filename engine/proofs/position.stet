@@ -91,3 +91,19 @@ pub proof fn Position.is_over_has_its_margin(self) {
   @placements_are_the_moves(:white)
   perfect.place_or_pass(@board, @discs(@turn), @discs(@turn.other()))
 }
+
+proof fn moves_are_the_placements(position: Position) {
+  spec cells = position.placements(position.turn)
+  claim (position.if_legal(:pass) is not none) == (cells == 0 and not position.is_over())
+  claim every cell in 0..64 {
+    (position.if_legal(:place(cell)) is not none) == grid.has(cells, cell)
+  }
+
+  position.margin_of_a_move(:pass)
+  position.placements_are_the_moves(position.turn)
+  prove every cell in 0..64 {
+    (position.if_legal(:place(cell)) is not none) == grid.has(cells, cell)
+  } by {
+    position.margin_of_a_move(:place(cell))
+  }
+}
