@@ -107,7 +107,7 @@ pub fn Position.is_over(self) -> Bool { @placements(:black) == 0 and @placements
 // Lists the legal moves. That's just a pass if no disc can be placed, and nothing if the game is
 // over.
 pub fn Position.moves(self) -> List<Move> {
-  claim every move: Move { result.has(move) == (@if_legal(move) is not none) }
+  claim every move: Move { result.has(move) == (try_move(self, move) is not none) }
 
   proof moves_are_the_placements(self)
   if @is_over() { return [] }
@@ -130,6 +130,7 @@ pub spec fn Position.discs_after(self, move: Move) -> (Cells, Cells) {
 // Returns the position that a move leads to.
 pub fn Position.after(self, move: Move) -> Position fails IllegalMove {
   claim never panics
+  claim terminates
 
   // A permanent disc doesn't flip, and is still marked afterward, so no later move flips it either.
   claim if succeeds {
@@ -171,15 +172,17 @@ pub fn Position.after(self, move: Move) -> Position fails IllegalMove {
   }
 
   prove flipped == flips.flipped(@discs(@turn), @discs(@turn.other()), cell)
+  proof gains_are_the_flips_and_the_disc(self, flipped, cell)
   prove next.discs(@turn) == @discs(@turn) | flipped | grid.only(cell)
   prove next.discs(@turn.other()) == @discs(@turn.other()) & ~flipped
   proof placing_keeps_permanent_discs(self, next, cell)
   next
 }
 
-// The same, or none if the move is illegal.
-pub spec fn Position.if_legal(self, move: Move) -> Position? { try_move(self, move) }
+// The same, or none if the move is illegal. It's for claims.
+pub fn try_move(position: Position, move: Move) -> Position? {
+  claim never panics
+  claim terminates
 
-fn try_move(position: Position, move: Move) -> Position? {
   position.after(move) catch _ { none }
 }

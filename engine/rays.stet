@@ -80,6 +80,7 @@ pub inline fn Rays.flips(self, own: Cells, enemy: Cells) -> Row {
       }
     } by {
       disc_is_found(cell)
+      one_more_axis(own, enemy, cell, axis)
       axis_adds_its_flips(own, enemy, cell, axis, ahead0[k], behind0[k])
     }
   }

@@ -2,6 +2,8 @@
 //
 // It goes in rounds. In each, the workers search separate branches for a fixed number of positions,
 // and read a memo that's only changed between rounds. So the same call always does the same work.
+part proofs/search
+
 import parallel
 import ./children { Child }
 import ./grid { Cell, Cells }
@@ -47,28 +49,6 @@ pub spec fn Search.is_true(self, board: Cells) -> Bool {
   @shape.board == board
     and @shared.is_true(board)
     and every worker in @workers { worker.is_true(board) and worker.jobs.is_empty() }
-}
-
-// The probes are true for their bars, and are still for the positions that they were for.
-spec fn are_true(probes: [Probe], before: [Probe], board: Cells, bars: [Bar]) -> Bool {
-  probes.size == before.size and probes.size == bars.size and every root, probe in probes {
-    probe.is_true(board, bars[root]) and probe.position == before[root].position
-  }
-}
-
-spec fn is_lent(job: Job, board: Cells, bars: [Bar]) -> Bool {
-  job.root < bars.size
-    and job.bar == bar_below(bars[job.root], job.path.size)
-    and job.probe.is_true(board, job.bar)
-}
-
-// Only the workers from `start` up to `end` have jobs, and those are true.
-spec fn are_busy(workers: [Worker], start: Int, end: Int, board: Cells, bars: [Bar]) -> Bool {
-  every number, worker in workers {
-    worker.is_true(board)
-      and (start <= number < end or worker.jobs.is_empty())
-      and every job in worker.jobs { is_lent(job, board, bars) }
-  }
 }
 
 pub data Options {
@@ -137,27 +117,11 @@ pub fn Search.margins(edit self, positions: [Child]) -> List<Int> {
   var lows = List.filled(positions.size, -64), highs = List.filled(positions.size, 64)
   while lows != highs {
     invariant @is_true(board)
-    invariant lows.size == positions.size,
-      highs.size == positions.size,
-      bars.size == positions.size,
-      probes.size == positions.size
-    invariant every at, position in positions {
-      lows[at] <= position.margin(board) <= highs[at]
-        and probes[at].position == position
-        and probes[at].is_true(board, bars[at])
-    }
+    invariant are_bracketed(positions, lows, highs, probes, bars, board)
 
     @run_round(edit probes, bars)
     for root, edit probe in probes {
-      invariant lows.size == positions.size,
-        highs.size == positions.size,
-        bars.size == positions.size,
-        probes.size == positions.size
-      invariant every at, position in positions {
-        lows[at] <= position.margin(board) <= highs[at]
-          and probes[at].position == position
-          and probes[at].is_true(board, bars[at])
-      }
+      invariant are_bracketed(positions, lows, highs, probes, bars, board)
 
       proof unfold probe.is_true(board, bars[root])
       bound = probe.bound else continue

@@ -1,7 +1,7 @@
 // Solves endings, and reports what the search found as moves and margins.
 import ./children { Child }
 import ./grid { Cells }
-import ./position { Move, Position }
+import ./position { Move, Position, try_move }
 import ./search { Options, Search }
 
 pub data Solution {
@@ -27,7 +27,7 @@ pub data ScoredMove { move: Move, margin: Int }
 pub spec fn after_perfect_play(start: Position, moves: [Move]) -> Position? {
   move = moves.last() else return start
   before = try after_perfect_play(start, moves[..moves.size - 1])
-  next = try before.if_legal(move)
+  next = try try_move(before, move)
   if -next.perfect_margin() == before.perfect_margin() { next } else { none }
 }
 
@@ -43,7 +43,7 @@ pub spec fn Solution.is_exact(self, start: Position) -> Bool {
 pub spec fn are_exact(scored: [ScoredMove], position: Position) -> Bool {
   is_permutation(scored.map(entry => entry.move), position.moves())
     and (every entry in scored {
-      position.if_legal(entry.move) is some(next) and entry.margin == -next.perfect_margin()
+      try_move(position, entry.move) is some(next) and entry.margin == -next.perfect_margin()
     })
     and every at in 1..scored.size { scored[at - 1].margin >= scored[at].margin }
 }
@@ -126,7 +126,7 @@ fn best_move(edit search: Search, position: Position, margin: Int) -> Move {
 }
 
 fn played(position: Position, move: Move) -> Position {
-  claim position.if_legal(move) == result,
+  claim try_move(position, move) == result,
     result.board == position.board,
     result.turn != position.turn
 

@@ -32,3 +32,20 @@ proof fn flanked_is_not_walled(board: Cells, held: Cells, turned: Cells, axis: A
 
   claim turned & grid.walled(board, axis) == 0
 }
+
+// The flips are those of the four axes together.
+pub proof fn flipped_cell_by_cell(own: Cells, enemy: Cells, cell: Cell, other: Cell) {
+  spec turned = flipped(own, enemy, cell)
+  claim grid.has(turned, other)
+    == any axis in 0..4 { grid.has(flipped_along(own, enemy, cell, axis), other) }
+  claim every axis in 0..4 { flipped_along(own, enemy, cell, axis) & ~turned == 0 }
+
+  unfold flipped(own, enemy, cell)
+  grid.union_of_four(
+    flipped_along(own, enemy, cell, 0),
+    flipped_along(own, enemy, cell, 1),
+    flipped_along(own, enemy, cell, 2),
+    flipped_along(own, enemy, cell, 3),
+    other,
+  )
+}

@@ -51,3 +51,22 @@ pub proof fn one_fewer(cells: Cells, cell: Cell) {
 
   counts_add_up(cells, only(cell), rest)
 }
+
+pub proof fn masks_spread(a: Cells, b: Cells, c: Cells, d: Cells, cells: Cells) {
+  claim (a | b | c | d) & cells == (a & cells) | (b & cells) | (c & cells) | (d & cells)
+  claim (a | b) | (c | d) == a | b | c | d
+}
+
+pub proof fn has_if_apart(a: Cells, b: Cells, cell: Cell) {
+  claim if a & b == 0 and has(a, cell) { not has(b, cell) }
+}
+
+pub proof fn part_of_the_rest(part: Cells, whole: Cells, taken: Cells) {
+  claim if part & ~whole == 0 and part & taken == 0 { part & ~(whole & ~taken) == 0 }
+}
+
+pub proof fn union_of_four(a: Cells, b: Cells, c: Cells, d: Cells, cell: Cell) {
+  spec all = a | b | c | d
+  claim has(all, cell) == (has(a, cell) or has(b, cell) or has(c, cell) or has(d, cell))
+  claim a & ~all == 0, b & ~all == 0, c & ~all == 0, d & ~all == 0
+}

@@ -32,6 +32,14 @@ proof fn axes_add_up(own: Cells, enemy: Cells, cell: Cell, a: Cells, b: Cells, c
       and takes_along(own, enemy, cell, 3, d) {
     takes(own, enemy, cell, (a | b) | (c | d))
   }
+
+  unfold takes_along(own, enemy, cell, 0, a)
+  unfold takes_along(own, enemy, cell, 1, b)
+  unfold takes_along(own, enemy, cell, 2, c)
+  unfold takes_along(own, enemy, cell, 3, d)
+  unfold flipped(own & ~only(cell), enemy & ~only(cell), cell)
+  unfold takes(own, enemy, cell, (a | b) | (c | d))
+  grid.masks_spread(a, b, c, d, ~own)
 }
 
 proof fn three_cells_are_found(own: Cells, enemy: Cells, empty: Cells, a: Cell) {

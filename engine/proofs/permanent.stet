@@ -290,42 +290,60 @@ proof fn flanking_leaves_no_hold(board: Cells, discs: Cells, mover: Cells, set: 
 }
 
 proof fn supported_discs_stay(board: Cells, own: Cells, enemy: Cells, cell: Cell, set: Cells) {
-  require is_empty(board, own, enemy, cell), set & ~(enemy & ~flipped(own, enemy, cell)) == 0
-  claim supported_by(board, enemy, own, set) & ~(enemy & ~flipped(own, enemy, cell)) == 0
+  spec turned = flipped(own, enemy, cell)
+  spec supported = supported_by(board, enemy, own, set)
 
-  held_discs_stay(board, own, enemy, cell, set, 0)
-  held_discs_stay(board, own, enemy, cell, set, 1)
-  held_discs_stay(board, own, enemy, cell, set, 2)
-  held_discs_stay(board, own, enemy, cell, set, 3)
-  safe_on_all_axes(
-    enemy,
-    [
-      flipped_along(own, enemy, cell, 0),
-      flipped_along(own, enemy, cell, 1),
-      flipped_along(own, enemy, cell, 2),
-      flipped_along(own, enemy, cell, 3),
-    ],
-    [
-      held_along(board, enemy | own, set, 0),
-      held_along(board, enemy | own, set, 1),
-      held_along(board, enemy | own, set, 2),
-      held_along(board, enemy | own, set, 3),
-    ],
-  )
+  require is_empty(board, own, enemy, cell), set & ~(enemy & ~turned) == 0
+
+  claim supported & ~(enemy & ~turned) == 0
+
+  prove every other in 0..64 { not has(supported, other) or not has(turned, other) } by {
+    support_cell_by_cell(board, enemy, own, set, other)
+    flips.flipped_cell_by_cell(own, enemy, cell, other)
+    prove every axis in 0..4 {
+      not has(held_along(board, enemy | own, set, axis), other)
+        or not has(flipped_along(own, enemy, cell, axis), other)
+    } by {
+      held_cell_stays(board, own, enemy, cell, set, axis, other)
+    }
+  }
+
+  grid.apart_by_cells(supported, turned)
+  grid.part_of_the_rest(supported, enemy, turned)
 }
 
-proof fn safe_on_all_axes(discs: Cells, turned: [Cells; 4], held: [Cells; 4]) {
-  require turned[0] & held[0] == 0,
-    turned[1] & held[1] == 0,
-    turned[2] & held[2] == 0,
-    turned[3] & held[3] == 0
-  claim discs
-      & held[0]
-      & held[1]
-      & held[2]
-      & held[3]
-      & ~(discs & ~(turned[0] | turned[1] | turned[2] | turned[3]))
-    == 0
+proof fn held_cell_stays(
+  board: Cells,
+  own: Cells,
+  enemy: Cells,
+  cell: Cell,
+  set: Cells,
+  axis: Axis,
+  other: Cell,
+) {
+  spec (turned, along) = (flipped(own, enemy, cell), flipped_along(own, enemy, cell, axis))
+
+  require is_empty(board, own, enemy, cell), set & ~(enemy & ~turned) == 0
+
+  claim not has(held_along(board, enemy | own, set, axis), other) or not has(along, other)
+
+  flips.flipped_cell_by_cell(own, enemy, cell, other)
+  prove along & ~turned == 0
+  set_is_not_the_movers(own, enemy, only(cell), turned, along, set)
+  held_discs_stay(board, own, enemy, cell, set, axis)
+  grid.has_if_apart(along, held_along(board, enemy | own, set, axis), other)
+}
+
+proof fn set_is_not_the_movers(
+  own: Cells,
+  enemy: Cells,
+  disc: Cells,
+  turned: Cells,
+  along: Cells,
+  set: Cells,
+) {
+  require (own | disc) & enemy == 0, along & ~turned == 0, set & ~(enemy & ~turned) == 0
+  claim set & (own | along | disc) == 0
 }
 
 proof fn mover_stays_closed(shape: Shape, own: Cells, enemy: Cells, cell: Cell, set: Cells) {

@@ -61,7 +61,7 @@ pub spec fn Position.margin_after(self, move: Move) -> Int {
 pub proof fn Position.margin_of_a_move(self, move: Move) {
   spec (own, enemy) = (@discs(@turn), @discs(@turn.other()))
   claim @margin_after(move)
-    == if @if_legal(move) is some(next) { -next.perfect_margin() } else { margins.no_margin }
+    == if try_move(self, move) is some(next) { -next.perfect_margin() } else { margins.no_margin }
 
   @placements_are_the_moves(:black)
   @placements_are_the_moves(:white)
@@ -94,16 +94,27 @@ pub proof fn Position.is_over_has_its_margin(self) {
 
 proof fn moves_are_the_placements(position: Position) {
   spec cells = position.placements(position.turn)
-  claim (position.if_legal(:pass) is not none) == (cells == 0 and not position.is_over())
+  claim (try_move(position, :pass) is not none) == (cells == 0 and not position.is_over())
   claim every cell in 0..64 {
-    (position.if_legal(:place(cell)) is not none) == grid.has(cells, cell)
+    (try_move(position, :place(cell)) is not none) == grid.has(cells, cell)
   }
 
   position.margin_of_a_move(:pass)
   position.placements_are_the_moves(position.turn)
   prove every cell in 0..64 {
-    (position.if_legal(:place(cell)) is not none) == grid.has(cells, cell)
+    (try_move(position, :place(cell)) is not none) == grid.has(cells, cell)
   } by {
     position.margin_of_a_move(:place(cell))
   }
+}
+
+proof fn gains_are_the_flips_and_the_disc(position: Position, flipped: Cells, cell: Cell) {
+  spec enemy = position.discs(position.turn.other())
+  spec gained = flipped | grid.only(cell)
+
+  require grid.has(position.empty(), cell), flipped & ~enemy == 0
+
+  claim enemy & ~gained == enemy & ~flipped
+  claim position.discs(position.turn) | gained
+    == position.discs(position.turn) | flipped | grid.only(cell)
 }

@@ -262,10 +262,6 @@ proof fn outside_is_untouched(turned: Cells, enemy: Cells, stretch: Cells, cells
   claim turned & cells == 0
 }
 
-proof fn masks_spread(a: Cells, b: Cells, c: Cells, d: Cells, cells: Cells) {
-  claim (a | b | c | d) & cells == (a & cells) | (b & cells) | (c & cells) | (d & cells)
-}
-
 pub proof fn Rail.sides_are_alike(self, own: Cells, enemy: Cells) {
   claim @marks(own, enemy) == @marks(enemy, own)
 
@@ -335,7 +331,7 @@ proof fn only_the_rail_matters(rail: Rail, board: Cells, own: Cells, enemy: Cell
     flips.walled_discs_stay(board, own, enemy, cell, other)
   }
 
-  masks_spread(
+  grid.masks_spread(
     flipped_along(own, enemy, cell, 0),
     flipped_along(own, enemy, cell, 1),
     flipped_along(own, enemy, cell, 2),
