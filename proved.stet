@@ -54,7 +54,7 @@ pub proof fn over_only_when_both_are_stuck(position: Position) {
       or can_place(position.white, position.black, position.empty()))
 
   flips.some_placement(position.black, position.white, position.empty())
-  flips.some_placement(position.white, position.black, position.empty())
+  flips.some_placement(position.white, position.black, position.empty())  // The same for White.
 }
 
 pub proof fn passing_changes_only_the_turn(position: Position) {

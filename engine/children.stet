@@ -74,7 +74,6 @@ pub inline fn push_all(edit children: List<Child>, board: Cells, parent: Child) 
     flipped = Rays.new(discs).flips(own, enemy)
     (next_own, next_enemy) = (row(k => enemy ^ flipped[k]), row(k => own | flipped[k] | discs[k]))
     moves = row(k => placements(next_own[k], next_enemy[k], board ^ (own | enemy | discs[k])))
-    prove without_lowest(start, 0) == start
     for k in 0..min(waiting.count_ones(), 8) {
       invariant waiting == without_lowest(start, k)
       invariant if is_whole { are_made_or_waiting(board, parent, children, waiting) }
@@ -94,8 +93,6 @@ pub inline fn push_all(edit children: List<Child>, board: Cells, parent: Child) 
       waiting ^= discs[k]
     }
   }
-
-  proof if is_whole { all_are_made(board, parent, children) }
 }
 
 // Sets the estimate of each of the parent's children.

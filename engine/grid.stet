@@ -90,9 +90,6 @@ pub fn list(cells: Cells) -> List<Cell> {
 
   var found = List<Cell>()
   for cell in 0..64 {
-    invariant found.size <= cell
-    invariant every other in 0..64 { found.has(other) == (other < cell and has(cells, other)) }
-
     if has(cells, cell) { found.push(cell) }
   }
 

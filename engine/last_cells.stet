@@ -179,7 +179,6 @@ simd fn Lanes.probe_few(
 
   odd = lanes_where(k => @is_odd(k, empty))
   var untried = u64(legal & odd) | (u64(legal & ~odd) << 8), best = no_margin
-  proof both_halves_wait(legal, odd)
   loop {
     invariant pruner.is_true(board), best <= bar, untried != 0, untried < 1 << 16
     invariant every k in 0..8 {
@@ -224,7 +223,6 @@ inline fn Lanes.probe_pass(
   claim pruner.is_true(board), is_bound(margin(board, own, enemy), bar, result)
 
   flipped = @flips(enemy, own, empty)
-  proof perfect.place_or_pass(board, own, enemy)
   proof lanes_have_the_moves(self, board, enemy, own, empty, flipped)
   if lanes_where(k => flipped[k] != 0) == 0 { return final_margin(own, enemy) }
   -@probe(edit pruner, enemy, own, empty, opposite(bar))

@@ -40,10 +40,7 @@ pub inline fn probe(own: Cells, enemy: Cells, empty: Cells, bar: Bar) -> Margin 
   cells = (a, first(empty ^ only(a)), 63 - (empty ^ only(a)).leading_zeros())
 
   board = own | enemy | empty
-  prove has(empty, a)
   proof three_cells_are_found(own, enemy, empty, a)
-  proof perfect.place_or_pass(board, own, enemy)
-  proof perfect.place_or_pass(board, enemy, own)
   bound = place_any(board, own, enemy, cells, bar)
   if bound != no_margin { return bound }
   passed = place_any(board, enemy, own, cells, opposite(bar))
@@ -112,8 +109,6 @@ inline fn after(
   claim is_bound(-margin(board, next_own, next_enemy), bar, result)
 
   (mover, other) = (row(k => enemy & ~taken[k]), row(k => own | taken[k]))
-  proof perfect.place_or_pass(board, next_own, next_enemy)
-  proof perfect.place_or_pass(board, next_enemy, next_own)
   if place_either(board, mover, other, cells, opposite(bar)) is some(bound) { return -bound }
   place_either(board, other, mover, cells, bar) else final_margin(other[0], mover[0])
 }

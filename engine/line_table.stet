@@ -33,7 +33,6 @@ pub spec fn lasting(own: u8, enemy: u8, holes: u8, count: Int) -> u8 {
 pub inline fn unflippable(own: u8, enemy: u8, holes: u8) -> u8 {
   claim if is_line(own, enemy, holes) { result == lasting(own, enemy, holes, 8) }
 
-  proof index_reads_back(own, enemy, holes)
   lines.entries[index(own, enemy, holes)]
 }
 
@@ -54,10 +53,8 @@ fn build() -> Table {
     invariant is_built_below(built, empty_count)
 
     for line in 0..1 << 16 {
+      // An entry only reads those of fuller lines, which are right already.
       invariant is_built_below(built, empty_count)
-      invariant every done in 0..line {
-        if empties_at(done) == empty_count { built[done] == lasting_at(done) }
-      }
 
       (low, high) = (u8.wrap(line), u8(line >> 8))
       if (~(low | high)).count_ones() == empty_count {

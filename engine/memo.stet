@@ -7,6 +7,7 @@ import ./perfect { margin, placing }
 // The margin is from `low` to `high`. `cell` is a move that reaches `low`, if one is known.
 pub data Known { low: i8 = -64, high: i8 = 64, cell: u8? = none }
 
+// The margin is between its bounds, and its move reaches the lower one.
 pub spec fn Known.is_true(self, board: Cells, own: Cells, enemy: Cells) -> Bool {
   -64 <= @low <= margin(board, own, enemy) <= @high
     and if @cell is some(cell) { cell < 64 and placing(board, own, enemy, cell) >= @low }

@@ -103,7 +103,6 @@ pub proof fn placements_are_the_moves(board: Cells, own: Cells, enemy: Cells, mo
     has(moves, cell) == (placing(board, own, enemy, cell) != no_margin)
   } by {
     prove flips.flips(own, enemy, cell) == flipped(own, enemy, cell)
-    unfold placing(board, own, enemy, cell)
   }
 }
 
@@ -112,7 +111,6 @@ pub proof fn no_moves_means_no_placing(board: Cells, own: Cells, enemy: Cells, m
   claim (moves == 0) == (best_placing(board, own, enemy, 64) == no_margin)
 
   best_is_the_highest(board, own, enemy, 64)
-  if moves != 0 { prove has(moves, grid.first(moves)) }
 }
 
 // A probe's answer is true: see margins.stet.
@@ -132,9 +130,6 @@ pub proof fn place_or_pass(board: Cells, own: Cells, enemy: Cells) {
     } else {
       own.count_ones() - enemy.count_ones()
     }
-
-  unfold margin(board, own, enemy)
-  unfold margin(board, enemy, own)
 }
 
 // What a placement on an empty cell leads to.
@@ -149,5 +144,4 @@ pub proof fn placing_on(board: Cells, own: Cells, enemy: Cells, cell: Cell) {
     == if turned == 0 { no_margin } else { -margin(board, next_own, next_enemy) }
 
   placing_fills_a_cell(board, own, enemy, cell, turned)
-  unfold placing(board, own, enemy, cell)
 }

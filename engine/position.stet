@@ -114,7 +114,6 @@ pub fn Position.moves(self) -> List<Move> {
   cells = @placements(@turn)
   if cells == 0 { return [:pass] }
   listed = grid.list(cells).map(cell => Move.place(cell))
-  prove every at, cell in grid.list(cells) { listed[at] == :place(cell) }
   prove every cell in 0..64 { listed.has(:place(cell)) == grid.has(cells, cell) }
   listed
 }
@@ -137,6 +136,7 @@ pub fn Position.after(self, move: Move) -> Position fails IllegalMove {
     @permanent() & ((@black ^ result.black) | ~result.permanent()) == 0
   }
 
+  // The solver's proof follows a move by this.
   claim if succeeds {
     result.board == @board
       and result.turn == @turn.other()

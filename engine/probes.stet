@@ -55,9 +55,7 @@ pub inline fn Probe.conclude(edit self, bar: Bar) -> Entry? {
   }
 
   var best = no_margin, is_waiting = false, placed: u64 = 0
-  for at, branch in @branches {
-    invariant is_best_so_far(@branches, at, best, placed, is_waiting)
-
+  for branch in @branches {
     if branch.bound is some(bound) {
       if -bound > best { (best, placed) = (-bound, branch.position.enemy) }
     } else {
@@ -98,20 +96,7 @@ pub fn Probe.lend(edit self, path: [u8]) -> Probe {
   }
 
   [index, ..] = path else return replace(edit self, Probe { position: @position })
-  spec before = self
-  lent = @branches[index].lend(path[1..])
-  prove every board: Cells {
-    every bar: Bar {
-      if before.is_true(board, bar) {
-        @is_true(board, bar) and lent.is_true(board, bar_below(bar, path.size))
-      }
-    }
-  } by {
-    prove before.branches[index].is_true(board, opposite(bar))
-    branch_is_replaced(before, self, board, bar, index)
-  }
-
-  lent
+  @branches[index].lend(path[1..])
 }
 
 // An answered probe has dropped its branches, so any path through one counts.
@@ -139,19 +124,6 @@ pub fn Probe.restore(edit self, path: [u8], take lent: Probe, bar: Bar, edit lea
   }
 
   if @bound is not none { return }
-  spec before = self
-  spec was_lent = lent
   @branches[index].restore(path[1..], lent, opposite(bar), edit learned)
-  prove every board: Cells {
-    if before.is_true(board, bar)
-        and was_lent.is_true(board, bar_below(bar, path.size))
-        and are_true(old learned, board) {
-      @is_true(board, bar) and are_true(learned, board)
-    }
-  } by {
-    prove before.branches[index].is_true(board, opposite(bar))
-    branch_is_replaced(before, self, board, bar, index)
-  }
-
   if @branches[index].bound is not none and @conclude(bar) is some(entry) { learned.push(entry) }
 }

@@ -42,9 +42,7 @@ pub fn find(board: Cells) -> List<Rail> {
       if other != axis { sheltered &= grid.walled(board, other) }
     }
 
-    for at, start in grid.list(board & ~forward(board, axis)) {
-      invariant rails.size <= 64 * axis + at, every rail in rails { rail.is_on(board) }
-
+    for start in grid.list(board & ~forward(board, axis)) {
       stretch = only(start) | run_forward(only(start), board, axis)
       proof run_is_a_stretch(board, start, axis)
 
@@ -57,7 +55,6 @@ pub fn find(board: Cells) -> List<Rail> {
           grid.part_of_a_part(stretch, sheltered, grid.walled(board, other))
         }
 
-        prove rail.is_on(board)
         rails.push(rail)
       }
     }

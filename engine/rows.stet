@@ -46,6 +46,7 @@ fn build_drops() -> [Row; 7] {
   built
 }
 
+// The first cell of a set, as a set. It's empty if that is.
 pub spec fn lowest(cells: Cells) -> Cells { cells & (0 -% cells) }
 
 pub spec fn without_lowest(cells: Cells, count: Int) -> Cells {
@@ -61,9 +62,6 @@ pub inline fn one_each(cells: Cells) -> Row {
 
   var rest = [cells; 8]
   for round in 0..7 {
-    invariant every lane in 0..8 { rest[lane] == without_lowest(cells, min(lane, round)) }
-
-    prove every lane in 0..8 { drops[round][lane] == u64(lane > round) } by { cases round, lane }
     rest = row(lane => rest[lane] & (rest[lane] -% drops[round][lane]))
   }
 

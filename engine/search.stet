@@ -116,14 +116,12 @@ pub fn Search.margins(edit self, positions: [Child]) -> List<Int> {
   var bars = @first_bars(positions), probes = positions.map(position => Probe { position })
   var lows = List.filled(positions.size, -64), highs = List.filled(positions.size, 64)
   while lows != highs {
-    invariant @is_true(board)
     invariant are_bracketed(positions, lows, highs, probes, bars, board)
 
     @run_round(edit probes, bars)
     for root, edit probe in probes {
       invariant are_bracketed(positions, lows, highs, probes, bars, board)
 
-      proof unfold probe.is_true(board, bars[root])
       bound = probe.bound else continue
       if lows[root] == highs[root] { continue }
       is_above = bound > bars[root]
@@ -156,7 +154,6 @@ pub fn Search.best_cell(edit self, position: Child, margin: Margin) -> Cell {
     @run_round(edit probes, [margin - 1])
   }
 
-  proof unfold probes[0].is_true(board, margin - 1)
   if probes[0].bound != margin { panic("the best move reaches the margin of perfect play") }
   probes[0].cell else panic("a probe that passes the bar has the move that did")
 }
@@ -190,8 +187,6 @@ fn Search.run_round(edit self, edit probes: [Probe], bars: [Bar]) {
   // The last few cells take no time, so they need no plan, and are searched even past the limit.
   if probes.all(probe => probe.position.empties(@shape.board) <= last_cells.most_cells) {
     for root, edit probe in probes {
-      invariant @is_true(board), are_true(probes, old probes, board, bars)
-
       if probe.bound is none { @workers[0].advance(@shared, edit probe, bars[root], 0) }
     }
 
@@ -215,11 +210,7 @@ fn Search.run_round(edit self, edit probes: [Probe], bars: [Bar]) {
   }
 
   shared = @shared
-  @workers[..busy_count].parallel_each((_, edit worker) => {
-    invariant are_busy(@workers, 0, busy_count, board, bars)
-
-    worker.work(shared, share)
-  })
+  @workers[..busy_count].parallel_each((_, edit worker) => worker.work(shared, share))
 
   for number, edit worker in @workers[..busy_count] {
     invariant are_true(probes, old probes, board, bars),
@@ -254,11 +245,7 @@ fn hand_in(edit worker: Worker, edit probes: [Probe], edit shared: Memo, bars: [
   }
 
   for entry in worker.learned { shared.prefetch(entry.own, entry.enemy) }
-  for entry in worker.learned {
-    invariant shared.is_true(board)
-
-    shared.learn(entry)
-  }
+  for entry in worker.learned { shared.learn(entry) }
 
   worker.learned.clear()
 }

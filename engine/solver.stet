@@ -61,11 +61,9 @@ pub fn solve(start: Position, options: Options = Options {}) -> Solution {
     invariant position.perfect_margin()
       == if position.turn == start.turn { margin } else { -margin }
 
-    spec earlier = moves
     move =
       best_move(edit search, position, if position.turn == start.turn { margin } else { -margin })
     moves.push(move)
-    prove moves[..moves.size - 1] == earlier
     proof position.margin_of_a_move(move)
     position = played(position, move)
   }

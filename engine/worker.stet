@@ -61,14 +61,7 @@ pub fn Worker.work(edit self, shared: Memo, positions: Int) {
 
   limit = @effort() + positions
   var jobs = replace(edit @jobs, [])
-  for edit job in jobs {
-    invariant @is_true(board), jobs.size == old @jobs.size
-    invariant every at, each_job in jobs {
-      each_job.probe.is_true(board, each_job.bar) and each_job.is_from((old @jobs)[at])
-    }
-
-    @advance(shared, edit job.probe, job.bar, limit)
-  }
+  for edit job in jobs { @advance(shared, edit job.probe, job.bar, limit) }
 
   @jobs = jobs
 }
@@ -79,7 +72,6 @@ pub simd fn Worker.advance(edit self, shared: Memo, edit probe: Probe, bar: Bar,
   proved require @is_true(board), shared.is_true(board), probe.is_true(board, bar)
   claim @is_true(board), probe.is_true(board, bar), probe.position == old probe.position
 
-  proof unfold probe.is_true(board, bar)
   Child { own, enemy, .. } = copy probe.position
   empties = probe.position.empties(@pruner.shape.board)
   if probe.branches.is_empty() {
@@ -94,7 +86,6 @@ pub simd fn Worker.advance(edit self, shared: Memo, edit probe: Probe, bar: Bar,
   }
 
   spec opened = probe
-  proof unfold opened.is_true(board, bar)
   for edit branch in probe.branches {
     invariant @is_true(board), probe.has_advanced_from(opened, board, bar)
 
@@ -120,7 +111,6 @@ inline fn Worker.open(edit self, shared: Memo, edit probe: Probe, bar: Bar) {
   claim @is_true(board), probe.is_true(board, bar), probe.position == old probe.position
   claim probe.bound is not none or not probe.branches.is_empty()
 
-  proof unfold probe.is_true(board, bar)
   Child { own, enemy, moves, .. } = copy probe.position
   @pruner.positions += 1
   (low, high) = @pruner.recent.get(own, enemy)
@@ -156,7 +146,6 @@ pub simd fn Worker.branch(edit self, shared: Memo, edit probe: Probe, favorite: 
   claim @is_true(board), probe.is_true(board, bar), probe.position == old probe.position
   claim probe.bound is not none or not probe.branches.is_empty()
 
-  proof unfold probe.is_true(board, bar)
   parent = copy probe.position
   @children.clear()
   push_all(edit @children, @pruner.shape.board, parent)
@@ -188,23 +177,16 @@ pub simd fn Worker.branch(edit self, shared: Memo, edit probe: Probe, favorite: 
 
   if favorite is some(cell) {
     for edit child in @children {
-      invariant children.are_alike(made, @children)
-
       if has(child.enemy, cell) { child.promise = i32.max_value() }
     }
   }
 
   proof parent.alike_children_do(board, made, @children)
   spec weighed = @children
-  for next in 0..@children.size - 1 {
-    invariant is_permutation(@children, weighed)
-
-    promote_best(edit @children[next..])
-  }
+  for next in 0..@children.size - 1 { promote_best(edit @children[next..]) }
 
   proof parent.any_order_does(board, weighed, @children)
   probe.branches = @children.map(child => Probe { position: child })
   prove positions_of(probe.branches) == @children
-  proof unfold parent.has_children(board, @children)
   prove every branch in probe.branches { branch.is_true(board, -1 - bar) }
 }

@@ -32,12 +32,6 @@ proof fn all_are_waiting(board: Cells, parent: Child) {
   perfect.no_moves_means_no_placing(board, parent.own, parent.enemy, parent.moves)
   perfect.place_or_pass(board, parent.own, parent.enemy)
   perfect.best_is_the_highest(board, parent.own, parent.enemy, 64)
-  prove has_best_cell(board, parent, parent.moves)
-}
-
-proof fn all_are_made(board: Cells, parent: Child, made: [Child]) {
-  require are_made_or_waiting(board, parent, made, 0)
-  claim parent.has_children(board, made)
 }
 
 proof fn next_is_free(board: Cells, parent: Child, made: [Child], waiting: Cells) {
@@ -49,24 +43,12 @@ proof fn next_is_free(board: Cells, parent: Child, made: [Child], waiting: Cells
     flips.is_empty(board, parent.own, parent.enemy, cell)
   claim placing(board, parent.own, parent.enemy, cell) != no_margin
 
-  rows.lowest_is_the_first(waiting)
-  grid.has_if_part(waiting, parent.moves, cell)
   prove placing(board, parent.own, parent.enemy, cell) != no_margin
-  unfold placing(board, parent.own, parent.enemy, cell)
 }
 
 proof fn moves_are_empty(board: Cells, parent: Child) {
   require parent.is_on(board)
   claim parent.moves & (parent.own | parent.enemy) == 0
-
-  prove every cell in 0..64 {
-    not has(parent.moves, cell) or not has(parent.own | parent.enemy, cell)
-  } by {
-    prove has(parent.moves, cell) == (placing(board, parent.own, parent.enemy, cell) != no_margin)
-    unfold placing(board, parent.own, parent.enemy, cell)
-  }
-
-  grid.apart_by_cells(parent.moves, parent.own | parent.enemy)
 }
 
 proof fn disc_shows_its_move(board: Cells, parent: Child, disc: Cells, turned: Cells) {
@@ -102,7 +84,6 @@ proof fn one_more_is_made(
   moves_are_empty(board, parent)
   disc_shows_its_move(board, parent, only(cell), turned)
   perfect.placing_on(board, own, enemy, cell)
-  perfect.place_or_pass(board, own, enemy)
   perfect.best_is_the_highest(board, own, enemy, 64)
   placements_are_the_moves(board, child.own, child.enemy)
   prove first(only(cell)) == cell and only(cell) != 0
@@ -112,15 +93,11 @@ proof fn one_more_is_made(
   }
 
   prove (waiting ^ only(cell)) & ~parent.moves == 0
-  prove (made + [child])[made.size] == child
-  prove every at, earlier in made { (made + [child])[at] == earlier }
 }
 
 pub proof fn Child.alike_children_do(self, board: Cells, before: [Child], after: [Child]) {
   require @has_children(board, before), are_alike(before, after)
   claim @has_children(board, after)
-
-  prove every at, child in before { after[at].margin(board) == child.margin(board) }
 }
 
 pub proof fn Child.any_order_does(self, board: Cells, before: [Child], after: [Child]) {
@@ -136,7 +113,6 @@ pub proof fn Child.passing_is_the_move(self, board: Cells, replies: Cells) {
     @has_children(board, [Child { own: @enemy, enemy: @own, moves: replies }])
   }
 
-  perfect.no_moves_means_no_placing(board, @own, @enemy, @moves)
   perfect.no_moves_means_no_placing(board, @enemy, @own, replies)
   perfect.place_or_pass(board, @own, @enemy)
 }

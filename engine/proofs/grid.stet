@@ -11,11 +11,6 @@ pub proof fn part_of_a_part(a: Cells, b: Cells, c: Cells) {
   claim if a & ~b == 0 and b & ~c == 0 { a & ~c == 0 }
 }
 
-pub proof fn part_by_cells(a: Cells, b: Cells) {
-  require every cell in 0..64 { not has(a, cell) or has(b, cell) }
-  claim a & ~b == 0
-}
-
 pub proof fn apart_by_cells(a: Cells, b: Cells) {
   require every cell in 0..64 { not has(a, cell) or not has(b, cell) }
   claim a & b == 0
@@ -29,14 +24,6 @@ pub proof fn part_of_both(part: Cells, a: Cells, b: Cells) {
   claim if part & ~a == 0 and part & ~b == 0 { part & ~(a & b) == 0 }
 }
 
-pub proof fn union_is_within(a: Cells, b: Cells, whole: Cells) {
-  claim if a & ~whole == 0 and b & ~whole == 0 { (a | b) & ~whole == 0 }
-}
-
-pub proof fn union_has_both(a: Cells, b: Cells, part: Cells) {
-  claim if part & ~a == 0 or part == b { part & ~(a | b) == 0 }
-}
-
 pub proof fn counts_add_up(whole: Cells, a: Cells, b: Cells) {
   require a & b == 0, a | b == whole
   claim whole.count_ones() == a.count_ones() + b.count_ones() by bits
@@ -48,21 +35,11 @@ pub proof fn one_fewer(cells: Cells, cell: Cell) {
   spec rest = cells ^ only(cell)
   claim rest == cells & ~only(cell), cells == only(cell) | rest, not has(rest, cell)
   claim rest.count_ones() == cells.count_ones() - 1
-
-  counts_add_up(cells, only(cell), rest)
 }
 
 pub proof fn masks_spread(a: Cells, b: Cells, c: Cells, d: Cells, cells: Cells) {
   claim (a | b | c | d) & cells == (a & cells) | (b & cells) | (c & cells) | (d & cells)
   claim (a | b) | (c | d) == a | b | c | d
-}
-
-pub proof fn has_if_apart(a: Cells, b: Cells, cell: Cell) {
-  claim if a & b == 0 and has(a, cell) { not has(b, cell) }
-}
-
-pub proof fn part_of_the_rest(part: Cells, whole: Cells, taken: Cells) {
-  claim if part & ~whole == 0 and part & taken == 0 { part & ~(whole & ~taken) == 0 }
 }
 
 pub proof fn union_of_four(a: Cells, b: Cells, c: Cells, d: Cells, cell: Cell) {

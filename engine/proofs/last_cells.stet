@@ -31,12 +31,6 @@ spec fn is_waiting(untried: u64, lane: Lane) -> Bool {
   has(untried, lane) or has(untried, lane + 8)
 }
 
-proof fn both_halves_wait(legal: u8, odd: u8) {
-  spec untried = u64(legal & odd) | (u64(legal & ~odd) << 8)
-  claim untried < 1 << 16, (untried == 0) == (legal == 0)
-  claim every k in 0..8 { is_waiting(untried, k) == has(legal, k) }
-}
-
 proof fn next_lane_is_taken(untried: u64) {
   require 0 < untried < 1 << 16
 
@@ -60,8 +54,6 @@ proof fn lane_has_a_cell(discs: Row, own: Cells, enemy: Cells, empty: Cells, lan
     and discs[lane] == only(cell)
     and has(empty, cell)
     and flips.is_free(own, enemy, cell)
-
-  prove discs[lane] == only(cell)
 }
 
 proof fn lane_is_legal(
@@ -80,7 +72,6 @@ proof fn lane_is_legal(
   claim margin_of(disc, board, own, enemy) <= best_placing(board, own, enemy, 64)
 
   perfect.best_is_the_highest(board, own, enemy, 64)
-  unfold margin_of(disc, board, own, enemy)
   if disc != 0 {
     prove disc == only(first(disc))
     prove (disc & empty != 0) == has(empty, first(disc))
@@ -106,8 +97,6 @@ proof fn no_lane_is_better(
       prove any k in 0..8 { lanes.discs[k] == only(cell) }
       prove margin_of(only(cell), board, own, enemy) <= bound
       unfold margin_of(only(cell), board, own, enemy)
-    } else {
-      unfold placing(board, own, enemy, cell)
     }
   }
 
@@ -133,7 +122,6 @@ proof fn lanes_have_the_moves(
   claim (best == no_margin) == (count_other_than(flipped, 0) == 0)
   claim best == no_margin or margin(board, own, enemy) == best
 
-  perfect.place_or_pass(board, own, enemy)
   prove every k in 0..8 {
     (flipped[k] == 0) == (margin_of(lanes.discs[k], board, own, enemy) == no_margin)
       and no_margin <= margin_of(lanes.discs[k], board, own, enemy) <= best
@@ -173,7 +161,6 @@ proof fn lane_is_played(
   grid.one_fewer(empty, cell)
   disc_is_placed(board, own, enemy, disc, turned)
   rows.fewer_cells_fit(lanes.discs, empty, rest)
-  unfold margin_of(disc, board, own, enemy)
 }
 
 proof fn disc_is_placed(board: Cells, own: Cells, enemy: Cells, disc: Cells, turned: Cells) {

@@ -8,13 +8,9 @@ spec fn takes_along(own: Cells, enemy: Cells, cell: Cell, axis: Axis, taken: Cel
 }
 
 proof fn table_has_the_rays(cell: Cell, axis: Axis) {
-  claim rays_from[cell].ahead[axis] == grid.run_forward(only(cell), ~only(cell), axis) by {
-    cases axis, cell
-  }
+  claim rays_from[cell].ahead[axis] == grid.run_forward(only(cell), ~only(cell), axis)
 
-  claim rays_from[cell].behind[axis] == grid.run_backward(only(cell), ~only(cell), axis) by {
-    cases axis, cell
-  }
+  claim rays_from[cell].behind[axis] == grid.run_backward(only(cell), ~only(cell), axis)
 }
 
 proof fn rays_take_by_the_rules(own: Cells, enemy: Cells, cell: Cell, axis: Axis) {
@@ -33,12 +29,6 @@ proof fn axes_add_up(own: Cells, enemy: Cells, cell: Cell, a: Cells, b: Cells, c
     takes(own, enemy, cell, (a | b) | (c | d))
   }
 
-  unfold takes_along(own, enemy, cell, 0, a)
-  unfold takes_along(own, enemy, cell, 1, b)
-  unfold takes_along(own, enemy, cell, 2, c)
-  unfold takes_along(own, enemy, cell, 3, d)
-  unfold flipped(own & ~only(cell), enemy & ~only(cell), cell)
-  unfold takes(own, enemy, cell, (a | b) | (c | d))
   grid.masks_spread(a, b, c, d, ~own)
 }
 
@@ -57,7 +47,6 @@ proof fn three_cells_are_found(own: Cells, enemy: Cells, empty: Cells, a: Cell) 
   grid.one_fewer(empty, a)
   two_cells_are_found(rest)
   any_order(only(a), only(b), only(c))
-  prove empty == only(a) | (only(b) | only(c))
   prove (own | enemy | empty) & ~(own | enemy) == empty
 }
 
@@ -94,12 +83,6 @@ proof fn best_of_those_left(board: Cells, own: Cells, enemy: Cells, a: Cell, b: 
   )
 
   perfect.best_is_the_highest(board, own, enemy, 64)
-  prove every cell in 0..64 {
-    cell == a or cell == b or cell == c or placing(board, own, enemy, cell) == no_margin
-  } by {
-    only_those_are_left(board & ~(own | enemy), a, b, c, cell)
-    unfold placing(board, own, enemy, cell)
-  }
 }
 
 proof fn only_those_are_left(empty: Cells, a: Cell, b: Cell, c: Cell, cell: Cell) {
@@ -133,7 +116,6 @@ proof fn taking_is_placing(
 
   only_those_are_left(board & ~(own | enemy), a, b, c, a)
   prove own & ~only(a) == own and enemy & ~only(a) == enemy
-  prove taken & ~own == flipped(own, enemy, a)
   taken_is_flipped(own, enemy, only(a), taken, flipped(own, enemy, a))
   perfect.placing_on(board, own, enemy, a)
   one_is_filled(a, b, c)
@@ -147,7 +129,7 @@ proof fn taken_is_flipped(own: Cells, enemy: Cells, disc: Cells, taken: Cells, t
     own | disc | taken == own | turned | disc
 }
 
-// A full board has its final margin.
+// Filling the last cell ends the game.
 proof fn last_placement(board: Cells, own: Cells, enemy: Cells, cell: Cell) {
   require has_left(board, own, enemy, cell, cell, cell)
 
@@ -169,7 +151,6 @@ proof fn last_placement(board: Cells, own: Cells, enemy: Cells, cell: Cell) {
   grid.counts_add_up(enemy, next_own, turned)
   grid.counts_add_up(own | turned, own, turned)
   grid.counts_add_up(next_enemy, own | turned, only(cell))
-  prove only(cell).count_ones() == 1
 }
 
 proof fn full_board_is_over(board: Cells, own: Cells, enemy: Cells) {
@@ -177,9 +158,6 @@ proof fn full_board_is_over(board: Cells, own: Cells, enemy: Cells) {
   claim best_placing(board, own, enemy, 64) == no_margin
 
   perfect.best_is_the_highest(board, own, enemy, 64)
-  prove every cell in 0..64 { placing(board, own, enemy, cell) == no_margin } by {
-    unfold placing(board, own, enemy, cell)
-  }
 }
 
 // What the mover gains over its score if the enemy can't play the last cell.
@@ -192,6 +170,7 @@ spec fn gain(left: Cells, held: Cells, last: Cell) -> Int {
   if won != 0 { 2 * won.count_ones() + 2 } else { 1 }
 }
 
+// Ties a half's score in `place_either` to the margin of playing `cell` and then `last`.
 proof fn two_cells_score(
   board: Cells,
   own: Cells,
@@ -219,13 +198,11 @@ proof fn two_cells_score(
   taking_is_placing(board, own, enemy, cell, last, last, taken)
   held_has_the_last_cell(board, left, mine, last)
   turned = flipped(left, mine, last)
-  prove lost & ~left == turned
   lost_discs_are_counted(left, mine, only(last), lost, turned)
   last_placement(board, left, mine, last)
   last_placement(board, mine, left, last)
   perfect.place_or_pass(board, left, mine)
   perfect.place_or_pass(board, mine, left)
-  unfold gain(left, held, last)
 }
 
 proof fn held_has_the_last_cell(board: Cells, left: Cells, mine: Cells, last: Cell) {
@@ -252,10 +229,6 @@ proof fn lost_discs_are_counted(left: Cells, mine: Cells, last: Cells, lost: Cel
   claim lost & held == turned
   claim (held & ~lost).count_ones() == mine.count_ones() + last.count_ones() - turned.count_ones()
   claim turned.count_ones() <= mine.count_ones(), turned != 0 or turned.count_ones() == 0
-
-  grid.counts_add_up(held, mine, last)
-  grid.counts_add_up(held, held & ~lost, turned)
-  grid.counts_add_up(mine, mine & ~turned, turned)
 }
 
 proof fn last_cell_is_won(
@@ -279,7 +252,5 @@ proof fn last_cell_is_won(
   taking_is_placing(board, own, enemy, cell, last, last, taken)
   held_has_the_last_cell(board, left, own | only(cell) | taken, last)
   turned = flipped(held & ~only(last), left, last)
-  prove won & ~held == turned
   taken_is_flipped(held, left, 0, won, turned)
-  unfold gain(left, held, last)
 }

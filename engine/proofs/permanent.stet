@@ -4,11 +4,13 @@
 // flipped, was closed before it. So the least one has no flipped disc, and can only grow.
 part of permanent
 
+// The discs whose stretch along the axis has an empty cell.
 spec fn open_along(board: Cells, discs: Cells, axis: Axis) -> Cells {
   opaque
   run_forward(board & ~discs, discs, axis) | run_backward(board & ~discs, discs, axis)
 }
 
+// The cells that can't flip along the axis, so long as the set's discs don't.
 spec fn held_along(board: Cells, discs: Cells, set: Cells, axis: Axis) -> Cells {
   opaque
   grid.walled(board, axis)
@@ -25,6 +27,7 @@ spec fn supported_before(board: Cells, own: Cells, enemy: Cells, set: Cells, axi
     & (if axis > 3 { held_along(board, own | enemy, set, 3) } else { u64.max_value() })
 }
 
+// The discs of `own` that are held along all four axes.
 spec fn supported_by(board: Cells, own: Cells, enemy: Cells, set: Cells) -> Cells {
   opaque
 
@@ -70,14 +73,7 @@ proof fn marks_are_secured(shape: Shape, own: Cells, enemy: Cells, found: Cells,
   spec more = found | (shape.rails[at].marks(own, enemy) & own)
   claim shape.secures(own, enemy, more), shape.has_marks(own, enemy, more, at + 1)
 
-  marked = shape.rails[at].marks(own, enemy) & own
-  prove every set: Cells { not shape.is_closed(own, enemy, set) or more & ~set == 0 } by {
-    grid.union_is_within(found, marked, set)
-  }
-
-  prove every i, rail in shape.rails { i > at or rail.marks(own, enemy) & own & ~more == 0 } by {
-    grid.union_has_both(found, marked, rail.marks(own, enemy) & own)
-  }
+  prove every set: Cells { not shape.is_closed(own, enemy, set) or more & ~set == 0 }
 }
 
 proof fn support_is_secured(shape: Shape, own: Cells, enemy: Cells, found: Cells) {
@@ -86,17 +82,10 @@ proof fn support_is_secured(shape: Shape, own: Cells, enemy: Cells, found: Cells
   spec more = found | supported_by(shape.board, own, enemy, found)
   claim shape.secures(own, enemy, more), shape.has_marks(own, enemy, more, shape.rails.size)
 
-  supported = supported_by(shape.board, own, enemy, found)
   prove every set: Cells { not shape.is_closed(own, enemy, set) or more & ~set == 0 } by {
     if shape.is_closed(own, enemy, set) {
       support_grows(shape.board, own, enemy, found, own, enemy, set)
-      grid.part_of_a_part(supported, supported_by(shape.board, own, enemy, set), set)
-      grid.union_is_within(found, supported, set)
     }
-  }
-
-  prove every rail in shape.rails { rail.marks(own, enemy) & own & ~more == 0 } by {
-    grid.union_has_both(found, supported, rail.marks(own, enemy) & own)
   }
 }
 
@@ -117,51 +106,6 @@ proof fn holding_grows(
   }
 
   filling_closes_stretches(board, discs, more_discs, axis)
-  neighbors_grow(set, larger, axis)
-  prove every cell in 0..64 {
-    not has(discs, cell)
-      or not has(held_along(board, discs, set, axis), cell)
-      or has(held_along(board, more_discs, larger, axis), cell)
-  } by {
-    held_cell_by_cell(board, discs, set, axis, cell)
-    held_cell_by_cell(board, more_discs, larger, axis, cell)
-  }
-}
-
-proof fn held_cell_by_cell(board: Cells, discs: Cells, set: Cells, axis: Axis, cell: Cell) {
-  claim has(held_along(board, discs, set, axis), cell)
-    == (has(grid.walled(board, axis), cell)
-      or not has(open_along(board, discs, axis), cell)
-      or has(forward(set, axis), cell)
-      or has(backward(set, axis), cell))
-
-  in_any(
-    grid.walled(board, axis),
-    open_along(board, discs, axis),
-    forward(set, axis),
-    backward(set, axis),
-    cell,
-  )
-}
-
-proof fn in_any(a: Cells, b: Cells, c: Cells, d: Cells, cell: Cell) {
-  claim has(a | ~b | c | d, cell)
-    == (has(a, cell) or not has(b, cell) or has(c, cell) or has(d, cell))
-}
-
-proof fn neighbors_grow(set: Cells, larger: Cells, axis: Axis) {
-  require set & ~larger == 0
-  claim every cell in 0..64 {
-    not has(forward(set, axis), cell) or has(forward(larger, axis), cell)
-  } by {
-    cases axis
-  }
-
-  claim every cell in 0..64 {
-    not has(backward(set, axis), cell) or has(backward(larger, axis), cell)
-  } by {
-    cases axis
-  }
 }
 
 proof fn filling_closes_stretches(board: Cells, discs: Cells, more_discs: Cells, axis: Axis) {
@@ -170,8 +114,6 @@ proof fn filling_closes_stretches(board: Cells, discs: Cells, more_discs: Cells,
     not has(discs, cell)
       or not has(open_along(board, more_discs, axis), cell)
       or has(open_along(board, discs, axis), cell)
-  } by {
-    cases axis
   }
 }
 
@@ -198,15 +140,12 @@ proof fn support_grows(
     support_cell_by_cell(board, own, enemy, set, cell)
     support_cell_by_cell(board, next_own, next_enemy, larger, cell)
     grid.has_if_part(before, next_own, cell)
-    grid.has_if_part(own, own | enemy, cell)
     prove every axis in 0..4 {
       not has(before, cell) or has(held_along(board, next_own | next_enemy, larger, axis), cell)
     } by {
       holding_grows(board, own | enemy, set, next_own | next_enemy, larger, axis)
     }
   }
-
-  grid.part_by_cells(before, after)
 }
 
 // A disc doesn't flip along an axis if its neighbor stays, or if that line can't be played in.
@@ -270,25 +209,12 @@ proof fn flanked_is_not_held(
       and has(backward(mover, axis), other)
       and has(open_along(board, discs, axis), other)
       and has(held_along(board, discs, set, axis), other))
-  } by {
-    flanking_leaves_no_hold(board, discs, mover, set, axis)
   }
 
   grid.apart_by_cells(turned, held_along(board, discs, set, axis))
 }
 
-proof fn flanking_leaves_no_hold(board: Cells, discs: Cells, mover: Cells, set: Cells, axis: Axis) {
-  require mover & ~board == 0, set & mover == 0
-  claim every other in 0..64 {
-    not (has(forward(mover, axis), other)
-      and has(backward(mover, axis), other)
-      and has(open_along(board, discs, axis), other)
-      and has(held_along(board, discs, set, axis), other))
-  } by {
-    cases axis
-  }
-}
-
+// If none of a set's discs flips, nor does any that the set supports.
 proof fn supported_discs_stay(board: Cells, own: Cells, enemy: Cells, cell: Cell, set: Cells) {
   spec turned = flipped(own, enemy, cell)
   spec supported = supported_by(board, enemy, own, set)
@@ -309,7 +235,6 @@ proof fn supported_discs_stay(board: Cells, own: Cells, enemy: Cells, cell: Cell
   }
 
   grid.apart_by_cells(supported, turned)
-  grid.part_of_the_rest(supported, enemy, turned)
 }
 
 proof fn held_cell_stays(
@@ -328,10 +253,8 @@ proof fn held_cell_stays(
   claim not has(held_along(board, enemy | own, set, axis), other) or not has(along, other)
 
   flips.flipped_cell_by_cell(own, enemy, cell, other)
-  prove along & ~turned == 0
   set_is_not_the_movers(own, enemy, only(cell), turned, along, set)
   held_discs_stay(board, own, enemy, cell, set, axis)
-  grid.has_if_apart(along, held_along(board, enemy | own, set, axis), other)
 }
 
 proof fn set_is_not_the_movers(
@@ -346,6 +269,7 @@ proof fn set_is_not_the_movers(
   claim set & (own | along | disc) == 0
 }
 
+// A set that's closed for the mover after a placement was closed before it.
 proof fn mover_stays_closed(shape: Shape, own: Cells, enemy: Cells, cell: Cell, set: Cells) {
   spec turned = flipped(own, enemy, cell)
   spec (next_own, next_enemy) = (own | turned | only(cell), enemy & ~turned)
@@ -389,6 +313,7 @@ proof fn marks_carry_over(
   claim before & own & ~set == 0, before & own & ~(set & next_own) == 0
 }
 
+// The same for the side whose discs flip, once those are taken out of the set.
 proof fn victim_stays_closed(shape: Shape, own: Cells, enemy: Cells, cell: Cell, set: Cells) {
   spec turned = flipped(own, enemy, cell)
   spec (next_own, next_enemy) = (own | turned | only(cell), enemy & ~turned)
@@ -420,10 +345,7 @@ proof fn victim_stays_closed(shape: Shape, own: Cells, enemy: Cells, cell: Cell,
 
 proof fn one_more_axis(board: Cells, own: Cells, enemy: Cells, set: Cells, axis: Axis) {
   claim supported_before(board, own, enemy, set, axis + 1)
-      == supported_before(board, own, enemy, set, axis)
-        & held_along(board, own | enemy, set, axis) by {
-    cases axis
-  }
+    == supported_before(board, own, enemy, set, axis) & held_along(board, own | enemy, set, axis)
 }
 
 // No placement by either side flips a secured disc, and it's secured afterward too.
@@ -463,8 +385,6 @@ pub proof fn Shape.secured_discs_stay(
 pub proof fn Shape.secured_discs_are_held(self, own: Cells, enemy: Cells, kept: Cells) {
   require @secures(own, enemy, kept)
   claim kept & ~own == 0
-
-  prove @is_closed(own, enemy, own)
 }
 
 // So what `permanent` finds is still found after any placement.

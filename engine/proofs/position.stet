@@ -59,18 +59,13 @@ pub spec fn Position.margin_after(self, move: Move) -> Int {
 }
 
 pub proof fn Position.margin_of_a_move(self, move: Move) {
-  spec (own, enemy) = (@discs(@turn), @discs(@turn.other()))
   claim @margin_after(move)
     == if try_move(self, move) is some(next) { -next.perfect_margin() } else { margins.no_margin }
 
   @placements_are_the_moves(:black)
   @placements_are_the_moves(:white)
   if move is :place(cell) {
-    prove if grid.has(@empty(), cell) { flips.flipped(own, enemy, cell) == @flips(cell) }
     prove grid.has(@placements(@turn), cell) == (@margin_after(move) != margins.no_margin)
-    unfold perfect.placing(@board, own, enemy, cell)
-  } else {
-    perfect.place_or_pass(@board, own, enemy)
   }
 }
 
@@ -81,7 +76,6 @@ pub proof fn Position.no_move_is_better(self) {
   }
 
   perfect.best_is_the_highest(@board, own, enemy, 64)
-  perfect.place_or_pass(@board, own, enemy)
 }
 
 pub proof fn Position.is_over_has_its_margin(self) {
@@ -89,7 +83,6 @@ pub proof fn Position.is_over_has_its_margin(self) {
 
   @placements_are_the_moves(:black)
   @placements_are_the_moves(:white)
-  perfect.place_or_pass(@board, @discs(@turn), @discs(@turn.other()))
 }
 
 proof fn moves_are_the_placements(position: Position) {
@@ -97,14 +90,6 @@ proof fn moves_are_the_placements(position: Position) {
   claim (try_move(position, :pass) is not none) == (cells == 0 and not position.is_over())
   claim every cell in 0..64 {
     (try_move(position, :place(cell)) is not none) == grid.has(cells, cell)
-  }
-
-  position.margin_of_a_move(:pass)
-  position.placements_are_the_moves(position.turn)
-  prove every cell in 0..64 {
-    (try_move(position, :place(cell)) is not none) == grid.has(cells, cell)
-  } by {
-    position.margin_of_a_move(:place(cell))
   }
 }
 

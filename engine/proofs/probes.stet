@@ -37,32 +37,13 @@ proof fn best_is_the_answer(
   claim is_answer(probe, board, bar, best, placed & probe.position.moves)
 
   unfold probe.is_true(board, bar)
-  unfold probe.position.has_children(board, positions_of(probe.branches))
   prove every at, branch in probe.branches {
     positions_of(probe.branches)[at] == branch.position
       and probe.position.leads_to(board, branch.position)
       and if branch.bound is some(bound) {
         is_bound(branch.position.margin(board), -1 - bar, bound)
       }
-  } by {
-    unfold branch.is_true(board, -1 - bar)
   }
-}
-
-pub proof fn branch_is_replaced(before: Probe, after: Probe, board: Cells, bar: Bar, index: Int) {
-  require before.is_true(board, bar),
-    0 <= index < before.branches.size,
-    after.branches.size == before.branches.size
-  require after.position == before.position, after.bound == before.bound, after.cell == before.cell
-  require every at, branch in after.branches { at == index or branch == before.branches[at] }
-  require after.branches[index].position == before.branches[index].position,
-    after.branches[index].is_true(board, -1 - bar)
-  claim after.is_true(board, bar)
-
-  prove positions_of(after.branches) == positions_of(before.branches)
-
-  unfold before.is_true(board, bar)
-  unfold after.is_true(board, bar)
 }
 
 // Only its branches have changed, and they're true and for the same positions.
@@ -82,8 +63,4 @@ pub proof fn advancing_keeps_it_true(before: Probe, after: Probe, board: Cells, 
   require before.is_true(board, bar), after.has_advanced_from(before, board, bar)
 
   claim after.is_true(board, bar)
-
-  prove positions_of(after.branches) == positions_of(before.branches)
-  unfold before.is_true(board, bar)
-  unfold after.is_true(board, bar)
 }

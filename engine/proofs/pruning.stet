@@ -37,7 +37,6 @@ proof fn kept_discs_bound_the_margin(
   if enemy_kept != 0 { shape.secured_discs_are_held(enemy, own, enemy_kept) }
   margins.ceiling_holds(board, enemy_kept, own, enemy)
   margins.ceiling_holds(board, own_kept, enemy, own)
-  unfold perfect.margin(board, own, enemy)
 }
 
 spec fn is_between(board: Cells, margin: Int, own_kept: Cells, enemy_kept: Cells) -> Bool {
@@ -61,7 +60,6 @@ proof fn kept_discs_bound_a_placement(
 
   claim is_between(board, perfect.placing(board, own, enemy, cell), own_kept, enemy_kept)
 
-  unfold perfect.placing(board, own, enemy, cell)
   if is_empty(board, own, enemy, cell) {
     turned = flipped(own, enemy, cell)
     perfect.placing_fills_a_cell(board, own, enemy, cell, turned)

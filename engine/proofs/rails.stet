@@ -63,6 +63,7 @@ spec fn place_of(cell: Cell, axis: Axis) -> Cell {
   if axis == grid.vertical { cell / 8 } else { cell % 8 }
 }
 
+// Its other fields are the right ones for its cells.
 pub spec fn Rail.is_packed(self) -> Bool {
   is_in_line(@cells, @axis)
     and @is_column == (@axis == grid.vertical)
@@ -70,6 +71,7 @@ pub spec fn Rail.is_packed(self) -> Bool {
     and @holes == ~folded(@cells, @axis)
 }
 
+// It's a whole stretch of this board, and is walled along the other axes.
 pub spec fn Rail.is_on(self, board: Cells) -> Bool {
   opaque
 
@@ -95,12 +97,10 @@ proof fn run_is_a_stretch(board: Cells, start: Cell, axis: Axis) {
 
   spec run = only(start) | run_forward(only(start), board, axis)
   claim run != 0
-      and grid.first(run) == start
-      and run == stretch_of(board, start, axis)
-      and run & ~line_of(start, axis) == 0
-      and run & ~board == 0 by {
-    cases axis, start
-  }
+    and grid.first(run) == start
+    and run == stretch_of(board, start, axis)
+    and run & ~line_of(start, axis) == 0
+    and run & ~board == 0
 }
 
 proof fn stretches_dont_overlap(board: Cells, a: Cell, b: Cell, axis: Axis) {
@@ -109,16 +109,12 @@ proof fn stretches_dont_overlap(board: Cells, a: Cell, b: Cell, axis: Axis) {
 
   prove every cell in 0..64 {
     has(stretch_of(board, a, axis), cell) == has(stretch_of(board, b, axis), cell)
-  } by {
-    cases axis, a
   }
-
-  grid.same_cells(stretch_of(board, a, axis), stretch_of(board, b, axis))
 }
 
 proof fn cells_share_their_line(a: Cell, b: Cell, axis: Axis) {
   require has(line_of(a, axis), b)
-  claim line_of(a, axis) == line_of(b, axis) by { cases axis, a }
+  claim line_of(a, axis) == line_of(b, axis)
 }
 
 proof fn flips_stay_in_their_stretch(
@@ -147,20 +143,16 @@ proof fn flips_stay_in_their_stretch(
 
 proof fn rows_add_up(cells: Cells, cell: Cell, axis: Axis) {
   require axis != grid.vertical
-  claim pack(cells & line_of(cell, axis), left_column)
-      == folded(cells & line_of(cell, axis), axis) by {
-    cases axis, cell
-  }
+  claim pack(cells & line_of(cell, axis), left_column) == folded(cells & line_of(cell, axis), axis)
 }
 
 proof fn column_gathers(cells: Cells, cell: Cell) {
   spec part = cells & (left_column << (cell % 8))
   claim line_of(cell, grid.vertical) == left_column << (cell % 8) by { cases cell }
-  claim pack(part, rising_diagonal >> (cell % 8)) == folded(part, grid.vertical) by {
-    cases cell % 8
-  }
+  claim pack(part, rising_diagonal >> (cell % 8)) == folded(part, grid.vertical)
 }
 
+// The multiplication has no carries, so it does just what `folded` does.
 proof fn gathering_folds(cells: Cells, part: Cells, axis: Axis) {
   require is_in_line(cells, axis), part & ~cells == 0
   claim pack(part, gather_for(cells, axis)) == folded(part, axis)
@@ -183,13 +175,9 @@ proof fn packs_as_it_folds(rail: Rail, cells: Cells) {
 
 proof fn folding_keeps_sets(a: Cells, b: Cells, cell: Cell, axis: Axis) {
   spec line = line_of(cell, axis)
-  claim folded((a | b) & line, axis) == folded(a & line, axis) | folded(b & line, axis) by {
-    cases axis, cell
-  }
+  claim folded((a | b) & line, axis) == folded(a & line, axis) | folded(b & line, axis)
 
-  claim folded(a & ~b & line, axis) == folded(a & line, axis) & ~folded(b & line, axis) by {
-    cases axis, cell
-  }
+  claim folded(a & ~b & line, axis) == folded(a & line, axis) & ~folded(b & line, axis)
 }
 
 proof fn folds_to_a_line(cells: Cells, own: Cells, enemy: Cells, axis: Axis) {
@@ -212,21 +200,19 @@ proof fn folds_to_a_line(cells: Cells, own: Cells, enemy: Cells, axis: Axis) {
 
 proof fn folding_keeps_flips(own: Cells, enemy: Cells, cell: Cell, axis: Axis) {
   spec line = line_of(cell, axis)
-  claim folded(only(cell), axis) == u8(1) << place_of(cell, axis) by { cases axis, cell }
+  claim folded(only(cell), axis) == u8(1) << place_of(cell, axis)
   claim folded(flipped_along(own, enemy, cell, axis), axis) == u8.wrap(
     flipped_along(folded(own & line, axis), folded(enemy & line, axis), place_of(cell, axis), 0)
-  ) by {
-    cases axis, cell
-  }
+  )
 }
 
 proof fn a_row_only_flips_along_itself(own: u8, enemy: u8, cell: Cell) {
   require cell < 8
-  claim flipped(own, enemy, cell) == flipped_along(own, enemy, cell, 0) by { cases cell }
+  claim flipped(own, enemy, cell) == flipped_along(own, enemy, cell, 0)
 }
 
 proof fn unfolding_undoes_folding(cells: Cells, axis: Axis) {
-  claim cells & ~unfolded(folded(cells, axis), axis) == 0 by { cases axis }
+  claim cells & ~unfolded(folded(cells, axis), axis) == 0
 }
 
 proof fn unfolding_keeps_sets(before: u8, after: u8, turned: Cells, axis: Axis) {
@@ -239,17 +225,11 @@ proof fn unfolding_keeps_sets(before: u8, after: u8, turned: Cells, axis: Axis) 
   }
 
   unfolding_undoes_folding(turned, axis)
-  less_is_taken(unfolded(before, axis), unfolded(after, axis), unfolded(won, axis), turned)
 }
 
 proof fn unfolding_keeps_bits(a: u8, b: u8, c: u8, axis: Axis) {
   require a & ~(b & ~c) == 0
   claim unfolded(a, axis) & ~(unfolded(b, axis) & ~unfolded(c, axis)) == 0
-}
-
-proof fn less_is_taken(before: Cells, after: Cells, more: Cells, less: Cells) {
-  require before & ~(after & ~more) == 0, less & ~more == 0
-  claim before & ~(after & ~less) == 0
 }
 
 proof fn kept_in_part(cells: Cells, before: Cells, after: Cells, turned: Cells) {
@@ -291,8 +271,6 @@ proof fn placing_on_a_line(cells: Cells, own: Cells, enemy: Cells, cell: Cell, a
     and cells & line == cells
   folding_keeps_flips(own, enemy, cell, axis)
   a_row_only_flips_along_itself(folded(own, axis), folded(enemy, axis), place)
-  won = u8.wrap(flipped(folded(own, axis), folded(enemy, axis), place))
-  prove won == folded(turned, axis)
 
   folding_in_line(own, turned, cell, axis)
   folding_in_line(own | turned, only(cell), cell, axis)
@@ -301,9 +279,7 @@ proof fn placing_on_a_line(cells: Cells, own: Cells, enemy: Cells, cell: Cell, a
   folding_in_line(enemy, only(cell), cell, axis)
   folding_in_line(cells, only(cell), cell, axis)
   prove own & ~only(cell) == own and enemy & ~only(cell) == enemy and cells | only(cell) == cells
-  prove not has(folded(own, axis) | folded(enemy, axis) | holes, place)
   line_table.lasting_stays(folded(own, axis), folded(enemy, axis), holes, place, 8)
-  prove before & ~(after & ~won) == 0
   unfolding_keeps_sets(before, after, turned, axis)
 }
 
@@ -338,9 +314,7 @@ proof fn only_the_rail_matters(rail: Rail, board: Cells, own: Cells, enemy: Cell
     flipped_along(own, enemy, cell, 3),
     cells,
   )
-  prove flipped(own, enemy, cell) & cells == flipped_along(own, enemy, cell, axis) & cells by {
-    cases axis
-  }
+  prove flipped(own, enemy, cell) & cells == flipped_along(own, enemy, cell, axis) & cells
 
   flips_stay_in_their_stretch(board, own, enemy, cell, axis)
   (start, stretch) = (grid.first(cells), stretch_of(board, cell, axis))

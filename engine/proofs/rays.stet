@@ -27,7 +27,5 @@ proof fn axis_adds_its_flips(
 
 proof fn one_more_axis(own: Cells, enemy: Cells, cell: Cell, axis: Axis) {
   claim flipped_before(own, enemy, cell, axis + 1)
-      == flipped_before(own, enemy, cell, axis) | flipped_along(own, enemy, cell, axis) by {
-    cases axis
-  }
+    == flipped_before(own, enemy, cell, axis) | flipped_along(own, enemy, cell, axis)
 }

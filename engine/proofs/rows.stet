@@ -15,7 +15,6 @@ pub proof fn one_more_is_dropped(cells: Cells, count: Int) {
   claim rest.count_ones() == max(cells.count_ones() - count, 0)
   claim (rest == 0) == (count >= cells.count_ones())
 
-  unfold without_lowest(cells, count + 1)
   unfold without_lowest(cells, count)
   lowest_is_the_first(rest)
   if count > 0 {
@@ -63,9 +62,7 @@ proof fn cell_is_dropped_or_left(discs: Row, cells: Cells, cell: grid.Cell, coun
   claim has(without_lowest(cells, count), cell)
     or any lane in 0..count { discs[lane] == only(cell) }
 
-  if count == 0 {
-    unfold without_lowest(cells, 0)
-  } else {
+  if count == 0 {} else {
     rest = without_lowest(cells, count - 1)
     cell_is_dropped_or_left(discs, cells, cell, count - 1)
     one_more_is_dropped(cells, count - 1)
@@ -77,6 +74,4 @@ proof fn cell_is_dropped_or_left(discs: Row, cells: Cells, cell: grid.Cell, coun
 pub proof fn fewer_cells_fit(discs: Row, cells: Cells, fewer: Cells) {
   require is_spread(discs, cells), fewer & ~cells == 0
   claim is_spread(discs, fewer)
-
-  prove every cell in 0..64 { not has(fewer, cell) or has(cells, cell) }
 }
