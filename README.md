@@ -49,6 +49,7 @@ demo/main.stet is a longer example:
 | last_cells, last_three | The last eight empty cells stay in vectors, and regions with an odd number of them go first. |
 | children, ordering, regions, lookahead | Earlier, moves that leave few replies go first. From 12 empty cells, a network's estimate counts too, and odd regions get a bonus. |
 | network, features, weights.bin | The network, which also guesses where the margin is. It can change how long a search takes, and never a margin. train/main.stet makes its weights. |
+| rules, perfect, proofs/ | What the claims mean by a flip and by perfect play, and the lemmas that prove them. None of it is built. |
 
 ## Speed
 bench/review.stet is an app's review of 24 random games on four boards. It solves each at 20 or 22 empty cells, and scores every move from 18 on:
@@ -71,19 +72,29 @@ These are its figures for 20 empty cells, on those four cores. Each further empt
 | Seven holes | 35 million | 0.017 s | 0.026 s |
 
 ## What's proved
-These hold for a `Position`'s moves, on every board (proved.stet):
-- A disc that's marked permanent never flips in any later legal play, and stays marked.
+These hold on every board. The laws are in proved.stet and discs.stet, and rest on the cell-by-cell rules in engine/rules.stet. The longer proofs are in engine/proofs/.
+
+**Moves**
 - A disc can be placed exactly when its cell is empty and it traps an enemy line. It then flips the trapped discs, and no others.
-- A flipped disc is in a straight line from the move with no hole between them, so no flip crosses a hole or wraps around an edge.
-- A pass is accepted exactly when the player can't place a disc and the opponent can. It changes only the turn.
+- A flipped disc is in a straight line from the move with no hole between them, so no flip crosses a hole or wraps around an edge. The search has faster code for placements and flips, which finds the same ones.
+- A pass is accepted exactly when the player can't place a disc and the opponent can. It changes only the turn. The game is over exactly when neither can.
+- `moves` has each move that `after` accepts, and no other.
 
-It's also proved that the functions with which the search lists placements and finds flips follow the same rules, and that perfect play can't beat the bound that pruning takes from the enemy's permanent discs.
+**Permanent discs**
+- A disc that's marked permanent never flips in any later legal play, and no move takes its mark away.
+- The bound that pruning returns comes from the enemy's permanent discs, and perfect play can't beat it.
 
-Making a move is proved never to panic. In the search, some indexes and sums are checked at run time.
+**Margins.** Perfect play here is minimax over the moves that `after` accepts. Whenever the solver returns an answer:
+- The margin that `solve` gives is that of perfect play. So pruning never changes it, and nor does the number of workers, the memory, the limit or the network.
+- Its moves are legal, each keeps that margin, and they end the game with it. Its permanent discs are those of `position.permanent()`.
+- `score_moves` gives each legal move with the margin of perfect play after it, best first.
+
+**Where the proofs stop.** `after` and `permanent` are proved to end, and never to panic. The search isn't: its proof says that an answer is right, and not that there'll be one. Some of its indexes and sums are checked at run time, and so is that a worker's branch goes back to the position that it was taken from. A bug there would panic, and not give a wrong margin. The proofs start from a `Position`, so they don't cover reading one from a drawing.
 
 ## What's only tested
-The tests compare the package with a plain version that works a cell at a time (tests/plain.tests), on generated boards with holes.
-- **Margins are exact, and pruning doesn't change them.** They're compared with the plain version's, with pruning off, and with five published Othello endings of 20 to 23 empty cells.
-- **The number of workers doesn't change a margin.** Tests compare 2 to 8 workers with one, in very short rounds and with little memory, and test/programs/threads.stet does so on real threads.
-- **The solver's line reaches its margin.** That each of its moves is legal is checked on every call.
-- The list of legal moves, drawings, and the order in which moves are searched.
+The tests compare the package with a plain version that works a cell at a time (tests/plain.tests), on generated boards with holes. test/built.sh runs the larger endings in test/programs/ as optimized builds, on real threads.
+- **The solver does return an answer,** with no panic. Its margins are compared with the plain version's up to 13 empty cells, with a textbook search's on boards with holes at 18 to 20, and with five published Othello endings of 20 to 23. Tests also run 2 to 8 workers in very short rounds and with little memory.
+- **A limit that's enough changes nothing, and one that's far too low stops the search.** The first is tried on endings of up to 20 empty cells, with 1 to 8 workers.
+- **Which discs get marked permanent.** The proofs would allow marking none, so tests have drawings for each way of finding them, and check every entry of the line table.
+- **The same call gives the same solution.**
+- Reading and drawing positions, the order of the list of moves and of equal scores, and the order in which moves are searched.
