@@ -170,3 +170,8 @@ test "an ending deep enough for looking ahead has the plain margin" {
   game = scattered(u64(each(0..6)), 13)
   expect solve(position_of(game, :black)).margin == game.margin()
 }
+
+test "a search may be allowed any number of threads" {
+  start = drawing.parse("....\n.OX.\n.XO.\n....", :black)
+  expect solve(start, Options { workers: Int.max_value() }).margin == -8
+}
