@@ -175,3 +175,17 @@ test "a search may be allowed any number of threads" {
   start = drawing.parse("....\n.OX.\n.XO.\n....", :black)
   expect solve(start, Options { workers: Int.max_value() }).margin == -8
 }
+
+test "any options give the margin, unless their limit stops the search" (
+  seed: u64,
+  options: Options,
+) {
+  start = position_of(cramped(seed, 14), :black)
+  solution = solve(start, options) catch too_many {
+    expect too_many.max_positions == options.max_positions
+    return
+  }
+
+  expect solution.margin == solve(start).margin
+  expect_line_reaches_margin(start, solution)
+}
