@@ -31,7 +31,7 @@ fn main() {
 | `score_moves(position, options)` | The final margin of every legal move, best first |
 | `draw(position, marked)`, `list(cells)`, `name(cell)` | A drawing with the marked discs in lower case, the cells of a set, and a name such as d3 |
 
-A cell is the number `8 * row + column`, from 0 at the top left, and a set of cells is a u64 with a bit for each. `Options` has `max_positions` (no limit by default), `memory_bytes` (64 MiB at most by default), `prune_with_permanent` and `workers`, the number of threads (4 by default). The same call always gives the same result, on any number of cores.
+A cell is the number `8 * row + column`, from 0 at the top left, and a set of cells is a u64 with a bit for each. `Options` has `max_positions` (no limit by default), `memory_bytes` (64 MiB at most by default), `prune_with_permanent` and `workers`, the number of threads (4 by default, and a search uses at most 256). The same call always gives the same result, on any number of cores.
 
 demo/main.stet is a longer example:
 
@@ -93,7 +93,7 @@ These hold on every board. The laws are in proved.stet and discs.stet, and rest 
 
 ## What's only tested
 The tests compare the package with a plain version that works a cell at a time (tests/plain.tests), on generated boards with holes. test/built.sh runs the larger endings in test/programs/ as optimized builds, on real threads.
-- **The solver does return an answer,** with no panic. Its margins are compared with the plain version's up to 13 empty cells, with a textbook search's on boards with holes at 18 to 20, and with five published Othello endings of 20 to 23. Tests also run 2 to 8 workers in very short rounds and with little memory.
+- **The solver does return an answer,** with no panic. Its margins are compared with the plain version's up to 13 empty cells, with a textbook search's on boards with holes at 18 to 20, and with five published Othello endings of 20 to 23. Tests also run 2 to 8 workers in very short rounds and with little memory, and give a small ending any values of the options.
 - **A limit that's enough changes nothing, and one that's far too low stops the search.** The first is tried on endings of up to 20 empty cells, with 1 to 8 workers.
 - **Which discs get marked permanent.** The proofs would allow marking none, so tests have drawings for each way of finding them, and check every entry of the line table.
 - **The same call gives the same solution.**

@@ -28,6 +28,10 @@ const longest_round = 50_000
 // With fewer empty cells, a search is over before threads would help.
 const threaded_cells = 12
 
+// Each worker takes memory and a share of every round, whether or not there's a core for it. Long
+// before there are this many, most of them are on branches that won't be needed.
+const most_workers = 256
+
 // A worker's own memory has to stay in its core's cache.
 const most_recent = 4096
 
@@ -52,8 +56,8 @@ pub spec fn Search.is_true(self, board: Cells) -> Bool {
 }
 
 pub data Options {
-  // The most memory to use for remembering positions. Small endings take less, and 0 takes a few
-  // dozen bytes for each worker.
+  // The most memory to use for remembering positions. A deep search takes all of it at the start,
+  // so the machine has to have that much. Small endings take less. The workers need a little more.
   memory_bytes: Size = 64 << 20,
 
   // Turning this off changes how long a search takes, and never its margin.
@@ -64,8 +68,9 @@ pub data Options {
   // solved.
   max_positions: Int? = none,
 
-  // How many threads a search may use. It's quickest with one for each idle core. It never changes
-  // a margin, but the counts and the choice among equal moves depend on it, and not on the machine.
+  // How many threads a search may use, though it never uses more than 256. It's quickest with one
+  // for each idle core. It never changes a margin, but the counts and the choice among equal moves
+  // depend on it, and not on the machine.
   workers: WorkerCount = 4,
 }
 
@@ -83,7 +88,7 @@ pub fn Search.new(board: Cells, empty_count: Int, options: Options) -> Search {
 
   // Trees more than double with each empty cell, and larger tables than these would save little.
   scale = 1 << min(empty_count, 48)
-  worker_count = if empty_count >= threaded_cells { options.workers } else { 1 }
+  worker_count = if empty_count >= threaded_cells { min(options.workers, most_workers) } else { 1 }
   allowed_slots = options.memory_bytes / 2 / worker_count / recent.slot_bytes
   slot_count = max(min(min(scale >> 4, most_recent), allowed_slots), 1)
   bytes_left = options.memory_bytes - worker_count * slot_count * recent.slot_bytes
