@@ -189,3 +189,12 @@ test "any options give the margin, unless their limit stops the search" (
   expect solution.margin == solve(start).margin
   expect_line_reaches_margin(start, solution)
 }
+
+test "an empty room that play can't enter doesn't slow a search" {
+  played = "X.OOOX.O\nXXOOOOX.\n.XXOXXXO\nO.OXOO.X\n.OXXXOO.\n########\n"
+  alone = solve(drawing.parse(played, :black))
+  start = drawing.parse("{played}........\n........", :black)
+  solution = solve(start)
+  expect solution.margin == alone.margin
+  expect solution.positions_searched <= 2 * alone.positions_searched
+}
