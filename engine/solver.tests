@@ -1,4 +1,4 @@
-import ../tests/plain { cramped, scattered }
+import ../tests/plain { cramped, scattered, with_unplayable_cells }
 import ../tests/samples { game_of, position_of }
 import ./drawing
 import ./position { Side }
@@ -197,4 +197,20 @@ test "an empty room that play can't enter doesn't slow a search" {
   solution = solve(start)
   expect solution.margin == alone.margin
   expect solution.positions_searched <= 2 * alone.positions_searched
+}
+
+fn scores_within(position: Position, max_positions: Int) -> List<ScoredMove>? {
+  score_moves(position, Options { max_positions }) catch _ { none }
+}
+
+test "empty cells that nobody can play cost no more than holes" (seed: u64, empties: u8) {
+  (game, opened) = with_unplayable_cells(seed, empties % 11)
+  (with_holes, start) = (position_of(game, :black), position_of(opened, :black))
+  (alone, solution) = (solve(with_holes), solve(start))
+  expect solution.margin == opened.margin() and solution.permanent == start.permanent()
+  expect_line_reaches_margin(start, solution)
+  expect solution.positions_searched <= alone.positions_searched
+
+  limit = alone.positions_searched
+  expect scores_within(start, limit) == scores_within(with_holes, limit)
 }

@@ -103,6 +103,35 @@ pub fn cramped(seed: u64, empties: Int) -> Game {
   scatter(edit rng, outlines[0], 40, empties)
 }
 
+// Returns a game, and the same one with empty cells that nobody can ever play in place of some of
+// its holes. They're in nooks, and in a room behind a wall that has only one side's discs.
+pub fn with_unplayable_cells(seed: u64, empties: Int) -> (Game, Game) {
+  var rng = random.new(seed)
+  wall = 3 + rng.below(6)
+  var game = scatter(edit rng, mask(List.filled_by(8 * wall, cell => cell)), 30, empties)
+  room = List.filled_by(64, cell => cell).filter(cell => cell / 8 > wall)
+  disc = if rng.below(2) == 0 { Content.own } else { Content.enemy }
+  for cell in room {
+    if rng.below(4) == 0 { game.grid[cell] = disc }
+  }
+
+  var opened = game
+  for cell in 0..64 {
+    if game.grid[cell] == :hole and (room.has(cell) or game.is_nook(cell)) {
+      opened.grid[cell] = :empty
+    }
+  }
+
+  (game, opened)
+}
+
+// In no direction are the next two cells both on the board, so a disc here could trap nothing.
+fn Game.is_nook(self, cell: Int) -> Bool {
+  directions.all(((down, right)) => {
+    [1, 2].any(steps => @at(cell / 8 + steps * down, cell % 8 + steps * right) == :hole)
+  })
+}
+
 fn scatter(edit rng: random.Rng, outline: u64, holes_in_100: Int, empties: Int) -> Game {
   var game = Game { grid: [Content.hole; 64] }, cells = List<Int>()
   own_in_100 = 10 + rng.below(80)
