@@ -43,6 +43,7 @@ demo/main.stet is a longer example:
 | grid, flips | Parallel-prefix shifts follow all of a line at once, with the four axes side by side in one vector. |
 | line_table, rails | One table says which discs of any line, holes and all, can never flip along it. It's used on the stretches that holes and edges shelter from the other directions. |
 | permanent | Neighbor masks spread permanence from those discs, from corners and from full lines, until nothing is added. |
+| reach | Empty cells that nobody can ever play, such as those behind a wall, are searched as holes. |
 | rays, rows | The search's own parallel prefix, which makes eight moves at once. |
 | search, planner, worker, probes | The search goes in rounds. A planner gives each thread the branches that are surest to be needed. |
 | pruning, memo, recent | It drops a position once the enemy's permanent discs, or what it remembers, show that it can't be good enough. |
@@ -85,7 +86,7 @@ These hold on every board. The laws are in proved.stet and discs.stet, and rest 
 - The bound that pruning returns comes from the enemy's permanent discs, and perfect play can't beat it.
 
 **Margins.** Perfect play here is minimax over the moves that `after` accepts. Whenever the solver returns an answer:
-- The margin that `solve` gives is that of perfect play. So pruning never changes it, and nor does the number of workers, the memory, the limit or the network.
+- The margin that `solve` gives is that of perfect play. So pruning never changes it, and nor does leaving out cells that can't be played, the number of workers, the memory, the limit or the network.
 - Its moves are legal, each keeps that margin, and they end the game with it. Its permanent discs are those of `position.permanent()`.
 - `score_moves` gives each legal move with the margin of perfect play after it, best first.
 
@@ -96,5 +97,6 @@ The tests compare the package with a plain version that works a cell at a time (
 - **The solver does return an answer,** with no panic. Its margins are compared with the plain version's up to 13 empty cells, with a textbook search's on boards with holes at 18 to 20, and with five published Othello endings of 20 to 23. Tests also run 2 to 8 workers in very short rounds and with little memory, and give a small ending any values of the options.
 - **A limit that's enough changes nothing, and one that's far too low stops the search.** The first is tried on endings of up to 20 empty cells, with 1 to 8 workers.
 - **Which discs get marked permanent.** The proofs would allow marking none, so tests have drawings for each way of finding them, and check every entry of the line table.
+- **Which empty cells the search leaves out.** The proofs would allow leaving them all in, so tests check that nooks, and walled-off rooms with at most one side's discs, cost no more than holes. Other cells that can't be played may still slow it.
 - **The same call gives the same solution.**
 - Reading and drawing positions, the order of the list of moves and of equal scores, and the order in which moves are searched.

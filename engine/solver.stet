@@ -2,6 +2,7 @@
 import ./children { Child }
 import ./grid { Cells }
 import ./position { Move, Position, try_move }
+import ./reach { Reach }
 import ./search { Options, Search }
 
 pub data Solution {
@@ -53,16 +54,17 @@ pub fn solve(start: Position, options: Options = Options {}) -> Solution {
     result.is_exact(start) and result.permanent == start.permanent()
   }
 
-  var search = search_for(start, options), position = start, moves = List<Move>()
+  reach = Reach.new(start.board, start.black, start.white)
+  var search = search_for(start, reach, options), position = start, moves = List<Move>()
   margin = search.margins([seen(start)])[0]
   while not position.is_over() {
-    invariant search.is_true(start.board), position.board == start.board
+    invariant search.is_true(reach.cells()), is_in(position, reach)
     invariant after_perfect_play(start, moves) == position
     invariant position.perfect_margin()
       == if position.turn == start.turn { margin } else { -margin }
 
-    move =
-      best_move(edit search, position, if position.turn == start.turn { margin } else { -margin })
+    own_margin = if position.turn == start.turn { margin } else { -margin }
+    move = best_move(edit search, position, reach, own_margin)
     moves.push(move)
     proof position.margin_of_a_move(move)
     position = played(position, move)
@@ -83,22 +85,37 @@ pub fn solve(start: Position, options: Options = Options {}) -> Solution {
 pub fn score_moves(position: Position, options: Options = Options {}) -> List<ScoredMove> {
   claim if succeeds { are_exact(result, position) }
 
-  var search = search_for(position, options)
+  reach = Reach.new(position.board, position.black, position.white)
+  var search = search_for(position, reach, options)
   moves = position.moves()
   margins = search.margins(moves.map(move => seen(played(position, move))))
   scored = List.filled_by(moves.size, at => ScoredMove { move: moves[at], margin: -margins[at] })
   scored.sorted_by(entry => -entry.margin)
 }
 
-fn search_for(position: Position, options: Options) -> Search {
-  claim result.is_true(position.board)
+spec fn is_in(position: Position, reach: Reach) -> Bool {
+  reach.covers(position.board, position.black, position.white)
+}
 
-  Search.new(position.board, position.empty().count_ones(), options)
+// The search takes the empty cells that are out of reach to be holes.
+fn search_for(position: Position, reach: Reach, options: Options) -> Search {
+  claim result.is_true(reach.cells())
+
+  Search.new(reach.cells(), (position.empty() & reach.cells()).count_ones(), options)
 }
 
 // Returns the position as the player to move sees it.
 fn seen(position: Position) -> Child {
-  claim result.is_on(position.board), result.margin(position.board) == position.perfect_margin()
+  claim every reach: Reach {
+    if is_in(position, reach) {
+      result.is_on(reach.cells()) and result.margin(reach.cells()) == position.perfect_margin()
+    }
+  } by {
+    if is_in(position, reach) {
+      reach.keeps_the_margin(position.board, result.own, result.enemy)
+    }
+  }
+
   claim result == Child {
     own: position.discs(position.turn),
     enemy: position.discs(position.turn.other()),
@@ -110,23 +127,37 @@ fn seen(position: Position) -> Child {
   Child { own, enemy, moves: position.placements(position.turn) }
 }
 
-fn best_move(edit search: Search, position: Position, margin: Int) -> Move {
-  proved require search.is_true(position.board),
+fn best_move(edit search: Search, position: Position, reach: Reach, margin: Int) -> Move {
+  proved require search.is_true(reach.cells()),
+    is_in(position, reach),
     margin == position.perfect_margin(),
     not position.is_over()
   claim if succeeds {
-    search.is_true(position.board) and position.margin_after(result) == margin
+    search.is_true(reach.cells()) and position.margin_after(result) == margin
   }
 
   proof position.no_move_is_better()
+  proof reach.keeps_the_margin(
+    position.board,
+    position.discs(position.turn),
+    position.discs(position.turn.other()),
+  )
   if position.placements(position.turn) == 0 { return :pass }
   :place(search.best_cell(seen(position), margin))
 }
 
 fn played(position: Position, move: Move) -> Position {
-  claim try_move(position, move) == result,
-    result.board == position.board,
-    result.turn != position.turn
+  claim try_move(position, move) == result, result.turn != position.turn
+  claim every reach: Reach { not is_in(position, reach) or is_in(result, reach) } by {
+    if is_in(position, reach) and move is :place(cell) {
+      reach.covers_a_placement(
+        position.board,
+        position.discs(position.turn),
+        position.discs(position.turn.other()),
+        cell,
+      )
+    }
+  }
 
   position.after(move) catch _ { panic("the solver only makes legal moves") }
 }
