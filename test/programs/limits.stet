@@ -1,6 +1,7 @@
 // Checks that a search that can't finish gives up within a round of its limit. It takes deep
 // positions to show that, and those are too slow without an optimized build.
 import io
+import random
 import ../../engine/children { Child }
 import ../../engine/drawing
 import ../../engine/position { Position }
@@ -25,6 +26,16 @@ fn main() -> u8 {
     return io.report(1, "a search of a position with many moves went too far past its limit")
   }
 
+  var rng = random.new(1)
+  for number in 0..200 {
+    position = random_position(edit rng, 24 + rng.below(30))
+    options = Options { workers: 1 + rng.below(8), max_positions: rng.below(1000 << rng.below(10)) }
+    if not stops_in_time(position, options) {
+      Console.print("{drawing.draw(position)}\n{position.turn} to move, with {options}")
+      return io.report(1, "the search of position {number} went too far past its limit")
+    }
+  }
+
   0
 }
 
@@ -47,4 +58,18 @@ fn seen(position: Position) -> Child {
   proof position.placements_are_the_moves(position.turn)
   (own, enemy) = (position.discs(position.turn), position.discs(position.turn.other()))
   Child { own, enemy, moves: position.placements(position.turn) }
+}
+
+// Plays at random on a board with up to four holes, until that many cells are empty.
+fn random_position(edit rng: random.Rng, empties: Int) -> Position {
+  (black, white) = (u64(0x8_1000_0000), u64(0x10_0800_0000))
+  var board = u64.max_value()
+  for _ in 0..rng.below(5) { board &= ~(u64(1) << rng.below(64)) }
+
+  var position = Position.new(board | black | white, black, white, :black)
+  while position.empty().count_ones() > empties and rng.choice(position.moves()) is some(move) {
+    position = position.after(move)
+  }
+
+  position
 }
