@@ -24,7 +24,7 @@ pub fn Lookahead.new(max_positions: Int? = none) -> Lookahead {
 }
 
 // Returns an estimate of the position's margin after `depth` more moves. Outside the floor and the
-// ceiling it's only a bound.
+// ceiling it's only a bound. It goes no deeper once it has seen more positions than its budget.
 pub simd fn Lookahead.estimate(
   edit self,
   shape: Shape,
@@ -32,15 +32,15 @@ pub simd fn Lookahead.estimate(
   depth: Size,
   floor: Int,
   ceiling: Int,
+  budget: Int = Int.max_value(),
 ) -> Int {
   decreases depth
 
   is_open = floor - doubt < position.estimate < ceiling + doubt
-  if depth == 0 or position.moves == 0 or not is_open or @positions > @max_positions {
-    return position.estimate
-  }
+  is_spent = budget < 0 or @positions > @max_positions
+  if depth == 0 or position.moves == 0 or not is_open or is_spent { return position.estimate }
 
-  start = @stack.size
+  (start, seen) = (@stack.size, @positions)
   push_all(edit @stack, shape.board, position)
   judge(edit @stack[start..], shape, position)
   @positions += @stack.size - start
@@ -49,10 +49,10 @@ pub simd fn Lookahead.estimate(
   var best = -beyond
   for next in start..@stack.size {
     promote_best(edit @stack[next..])
-    child = copy @stack[next]
+    (child, left) = (copy @stack[next], budget - (@positions - seen))
 
     // allow(deep-input): Each call fills a cell.
-    best = max(best, -@estimate(shape, child, depth - 1, -ceiling, -max(floor, best)))
+    best = max(best, -@estimate(shape, child, depth - 1, -ceiling, -max(floor, best), left))
     if best >= ceiling { break }
   }
 

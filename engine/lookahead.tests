@@ -20,3 +20,14 @@ test "an estimate stays inside its limits, and leaves nothing on the stack" (
   expect ahead.estimate(shape, child_of(game), each(0..3), -beyond, beyond).abs() < beyond
   expect ahead.stack.is_empty()
 }
+
+test "an estimate goes past its budget by one position's moves at most" (
+  seed: u64,
+  empties: u8,
+  budget: u8,
+) {
+  game = scattered(seed, empties % 65)
+  var ahead = Lookahead.new()
+  _ = ahead.estimate(Shape.new(~game.cells_with(:hole)), child_of(game), 7, -beyond, beyond, budget)
+  expect ahead.positions <= Int(budget) + game.cells_with(:empty).count_ones()
+}

@@ -18,6 +18,10 @@ pub const judged_cells = 12
 const lookahead_cells = 18
 const deepest_look = 6
 
+// A worker can't stop partway through weighing a position's moves, or guessing at its share of the
+// margins. So each of those looks at about this many positions at most, to keep a round short.
+pub const longest_look = 20_000
+
 // With fewer, a few more probes cost less than a guess at the margin.
 const guessed_cells = 6
 
@@ -68,9 +72,11 @@ simd fn weigh_by_network(
   empty = shape.board & ~(parent.own | parent.enemy)
   depth = ((empty.count_ones() - lookahead_cells + 2) / 2).clamp(0, deepest_look)
   (target, odd) = (per_disc * bar + per_disc / 2, regions.odd(empty))
-  for edit child in children {
+  last = ahead.positions + longest_look
+  for at, edit child in children {
     if depth > 0 {
-      deeper = ahead.estimate(shape, child, depth, -target - window, window - target)
+      budget = (last - ahead.positions) / (children.size - at)
+      deeper = ahead.estimate(shape, child, depth, -target - window, window - target, budget)
       child.estimate = i32((3 * deeper + child.estimate) / 4)
     }
 
@@ -94,13 +100,19 @@ inline fn tree_size(empty: Cells, child: Child) -> Int {
 }
 
 // Returns a bar near the position's margin, since one that's far from it takes many more probes.
-pub simd fn first_bar(edit ahead: Lookahead, shape: Shape, own: Cells, enemy: Cells) -> Bar {
+pub simd fn first_bar(
+  edit ahead: Lookahead,
+  shape: Shape,
+  own: Cells,
+  enemy: Cells,
+  budget: Int,
+) -> Bar {
   empty = shape.board & ~(own | enemy)
   if empty.count_ones() < guessed_cells { return 0 }
 
   depth = ((empty.count_ones() - 8) / 2).clamp(1, deepest_look + 1)
   position = Child { own, enemy, moves: placements(own, enemy, empty) }
-  guess = ahead.estimate(shape, position, depth, -beyond, beyond)
+  guess = ahead.estimate(shape, position, depth, -beyond, beyond, budget)
 
   // A game that fills the board has a margin of the board's parity, so the bar goes between two.
   parity = shape.board.count_ones() % 2

@@ -30,7 +30,8 @@ test "the first bar is nearer to the margin than 0 is" {
     shape = Shape.new(~game.cells_with(:hole))
     margin = game.margin()
     from_bar += (
-      first_bar(edit ahead, shape, game.cells_with(:own), game.cells_with(:enemy)) - margin
+      first_bar(edit ahead, shape, game.cells_with(:own), game.cells_with(:enemy), longest_look)
+        - margin
     ).abs()
     from_zero += margin.abs()
   }

@@ -172,12 +172,13 @@ fn Search.first_bars(edit self, positions: [Child]) -> List<Bar> {
   var bars = List<Bar>.filled(positions.size, 0)
   if positions.is_empty() { return bars }
   share = positions.size.ceil_div(@workers.size)
+  budget = ordering.longest_look / share
   edit workers = @workers[..]
   parallel.each_index(positions.size.ceil_div(share), number => {
     edit worker = workers[number]
     for at, edit bar in bars.chunk_up_to(number, share) {
       Child { own, enemy, .. } = positions[number * share + at]
-      bar = ordering.first_bar(edit worker.ahead, worker.pruner.shape, own, enemy)
+      bar = ordering.first_bar(edit worker.ahead, worker.pruner.shape, own, enemy, budget)
     }
   })
 
