@@ -22,17 +22,6 @@ proof fn gains_are_on_the_board(own: Cells, enemy: Cells, empty: Cells) {
   spec most = gained(own, enemy, empty)
   claim most & ~(enemy | empty) == 0
 
-  unfold gained(own, enemy, empty)
-  prove every cell in 0..64 { not has(most, cell) or not has(~(enemy | empty), cell) } by {
-    grid.union_of_four(
-      gained_along(own, enemy, empty, 0),
-      gained_along(own, enemy, empty, 1),
-      gained_along(own, enemy, empty, 2),
-      gained_along(own, enemy, empty, 3),
-      cell,
-    )
-  }
-
   grid.apart_by_cells(most, ~(enemy | empty))
 }
 
@@ -50,8 +39,8 @@ pub proof fn Reach.keeps_the_margin(self, board: Cells, own: Cells, enemy: Cells
     placing(@cells(), own, enemy, cell) == placing(board, own, enemy, cell)
       and placing(@cells(), enemy, own, cell) == placing(board, enemy, own, cell)
   } by {
-    @keeps_a_placing(board, own, enemy, cell)
-    @keeps_a_placing(board, enemy, own, cell)
+    @keeps_a_placing(board, own, enemy, cell)  // This is for a move.
+    @keeps_a_placing(board, enemy, own, cell)  // This is for the reply to a pass.
   }
 
   perfect.best_is_the_highest(board, own, enemy, 64)
@@ -149,7 +138,6 @@ proof fn placement_is_gained(
   line_is_gained(own, enemy, cell, own_most, enemy_most, empty, 2)
   line_is_gained(own, enemy, cell, own_most, enemy_most, empty, 3)
   unfold flipped(own, enemy, cell)
-  unfold gained(own_most, enemy_most, empty)
   lines_add_up(
     only(cell),
     [
