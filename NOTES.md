@@ -3,6 +3,8 @@
 ## Open questions
 - **How large is a board?** The spec doesn't say. A set of cells is one 64-bit word here, which is what makes the shifts and the line table fast, so a board is any shape that fits in 8 rows and 8 columns. A larger one is refused. Boards such as 10 by 10 would need wider words and a longer table.
 - **Who gets the empty cells when a game ends early?** The spec doesn't say. Nobody does: a margin is one side's discs minus the other's. Othello tournaments give them to the winner, but a board with holes can have cells that nobody could ever play.
+- **Should every disc that can't flip be marked?** The spec only says that a marked one never flips. Some aren't marked, even once a game is over, such as a block of black discs alone in the middle of a board. Marking those too would take more than line tables and neighbor masks.
+- **Should a search take its memory only as it needs it?** It takes it at the start, by the number of empty cells and up to `memory_bytes`, whatever its `max_positions`. So a `memory_bytes` that's more than the machine has can end the program on a position that's far from its end. A table that grew would avoid that, but would have to be copied as it did.
 
 ## Rules that must always hold
 1. A disc that's marked permanent never flips in any later legal play.
