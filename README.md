@@ -93,7 +93,7 @@ These hold on every board. The laws are in proved.stet and discs.stet, and rest 
 **Where the proofs stop.** `after` and `permanent` are proved to end, and never to panic. The search isn't: its proof says that an answer is right, and not that there'll be one. Some of its indexes and sums are checked at run time, and so is that a worker's branch goes back to the position that it was taken from. A bug there would panic, and not give a wrong margin. The proofs start from a `Position`, so they don't cover reading one from a drawing.
 
 ## What's only tested
-The tests compare the package with a plain version that works a cell at a time (tests/plain.tests), on generated boards with holes. test/built.sh runs the larger endings in test/programs/ as optimized builds, on real threads.
+The tests compare the package with a plain version that works a cell at a time (tests/plain.tests), on generated boards with holes. The scripts in test/ run the larger positions in test/programs/ as optimized builds, on real threads.
 - **The solver does return an answer,** with no panic. Its margins are compared with the plain version's up to 13 empty cells, with a textbook search's on boards with holes at 18 to 20, and with five published Othello endings of 20 to 23. Tests also run 2 to 8 workers in very short rounds and with little memory, and give a small ending any values of the options.
 - **A limit that's enough changes nothing, and one that's far too low stops the search.** The first is tried on endings of up to 20 empty cells, with 1 to 8 workers. The second is tried on 24 to 53, with limits of up to half a million, which a search may pass by at most 50,000 positions for each worker.
 - **Which discs get marked permanent.** The proofs would allow marking none, so tests have drawings for each way of finding them, and check every entry of the line table.
