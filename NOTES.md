@@ -1,9 +1,6 @@
 # Notes
 
 ## Open questions
-- **How large is a board?** The spec doesn't say. A set of cells is one 64-bit word here, which is what makes the shifts and the line table fast, so a board is any shape that fits in 8 rows and 8 columns. A larger one is refused. Boards such as 10 by 10 would need wider words and a longer table.
-- **Who gets the empty cells when a game ends early?** The spec doesn't say. Nobody does: a margin is one side's discs minus the other's. Othello tournaments give them to the winner, but a board with holes can have cells that nobody could ever play.
-- **Should every disc that can't flip be marked?** The spec only says that a marked one never flips. Some aren't marked, even once a game is over, such as a block of black discs alone in the middle of a board. Marking those too would take more than line tables and neighbor masks.
 - **Should a search take its memory only as it needs it?** It takes it at the start, by the number of empty cells and up to `memory_bytes`, whatever its `max_positions`. So a `memory_bytes` that's more than the machine has can end the program on a position that's far from its end. A table that grew would avoid that, but would have to be copied as it did.
 
 ## Rules that must always hold
@@ -15,6 +12,9 @@
 6. A limit that's enough changes nothing, for any ending and any number of workers. With a `max_positions` of at least the `positions_searched` that `solve` reports with no limit, it gives the very same solution. With less, it gives that solution or fails.
 
 ## Other rules
+- A board is any shape that fits in 8 rows and 8 columns. A larger one is refused.
+- Cells that are empty at the end count for nobody. A margin is one side's discs minus the other's.
+- Not every disc that can't flip has to be marked, even once a game is over. But a change may only add marks: every disc that's marked today still is.
 - The game is over when neither side can place a disc. No move is accepted then, not even a pass.
 - Any arrangement of discs is a position, even one that no game could reach.
 - A drawing's rows have to be of one length, and a space isn't a symbol. `draw` leaves off rows and columns at the bottom and right that are all holes.

@@ -29,6 +29,11 @@ test "a forced pass is one of the moves" {
   expect score_moves(stuck) == [ScoredMove { move: :pass, margin: -3 }]
 }
 
+test "a cell that's empty at the end counts for nobody" {
+  solution = solve(drawing.parse("XO..", :black))
+  expect solution.moves == [:place(2)] and solution.margin == 3
+}
+
 test "a wipeout of the whole grid is scored" {
   rest = "\nXXXXXXXX".repeat(7)
   expect solve(drawing.parse(".OXXXXXX{rest}", :black)).margin == 64
