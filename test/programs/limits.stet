@@ -6,6 +6,7 @@ import ../../engine/children { Child }
 import ../../engine/drawing
 import ../../engine/position { Position }
 import ../../engine/search { Options, Search }
+import ./samples { random_position }
 
 // NOTES.md allows each worker about this many positions past the limit.
 const most_in_round = 50_000
@@ -58,18 +59,4 @@ fn seen(position: Position) -> Child {
   proof position.placements_are_the_moves(position.turn)
   (own, enemy) = (position.discs(position.turn), position.discs(position.turn.other()))
   Child { own, enemy, moves: position.placements(position.turn) }
-}
-
-// Plays at random on a board with up to four holes, until that many cells are empty.
-fn random_position(edit rng: random.Rng, empties: Int) -> Position {
-  (black, white) = (u64(0x8_1000_0000), u64(0x10_0800_0000))
-  var board = u64.max_value()
-  for _ in 0..rng.below(5) { board &= ~(u64(1) << rng.below(64)) }
-
-  var position = Position.new(board | black | white, black, white, :black)
-  while position.empty().count_ones() > empties and rng.choice(position.moves()) is some(move) {
-    position = position.after(move)
-  }
-
-  position
 }
