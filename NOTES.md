@@ -1,15 +1,16 @@
 # Notes
 
 ## Open questions
-- **Should a search take its memory only as it needs it?** It takes it at the start, by the number of empty cells and up to `memory_bytes`, whatever its `max_positions`. So a `memory_bytes` that's more than the machine has can end the program on a position that's far from its end. A table that grew would avoid that, but would have to be copied as it did.
+There are none.
 
 ## Rules that must always hold
 1. A disc that's marked permanent never flips in any later legal play.
 2. A move flips exactly the enemy lines that it traps. It never flips across a hole, or around an edge.
 3. A player passes only when they have no legal move.
-4. The margin that the solver gives is the exact result of perfect play, and pruning with permanent discs never changes it. Nor does the number of workers, or the network that orders the moves.
+4. The margin that the solver gives is the exact result of perfect play, and pruning with permanent discs never changes it. Nor does the number of workers, the memory, or the network that orders the moves.
 5. The moves that the solver gives are legal, and reach the margin that it gives.
 6. A limit that's enough changes nothing, for any ending and any number of workers. With a `max_positions` of at least the `positions_searched` that `solve` reports with no limit, it gives the very same solution. With less, it gives that solution or fails.
+7. A search never holds more than `memory_bytes`, apart from its workers' own memory, and a short search holds little, however much is allowed. With up to four workers, one that has looked at a million positions or fewer holds under 16 MiB. That goes for `solve` and `score_moves` alike.
 
 ## Other rules
 - A board is any shape that fits in 8 rows and 8 columns. A larger one is refused.

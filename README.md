@@ -33,6 +33,8 @@ fn main() {
 
 A cell is the number `8 * row + column`, from 0 at the top left, and a set of cells is a u64 with a bit for each. `Options` has `max_positions` (no limit by default), `memory_bytes` (64 MiB at most by default), `prune_with_permanent` and `workers`, the number of threads (4 by default, and a search uses at most 256). The same call always gives the same result, on any number of cores.
 
+`memory_bytes` is a ceiling, so it can be generous. A search starts with under 1 MiB of it on four workers, and takes more as it goes, at most 5 bytes for each position that it has looked at. Each worker also needs up to 1 MiB of its own, which isn't counted in `memory_bytes`. So with up to four workers, a search of a million positions or fewer holds under 16 MiB. A long search that really needs more than the machine has may still run out, which ends the program.
+
 demo/main.stet is a longer example:
 
     stet build demo/main.stet -o tmp/demo && tmp/demo
@@ -46,7 +48,7 @@ demo/main.stet is a longer example:
 | reach | Empty cells that nobody can ever play, such as those behind a wall, are searched as holes. |
 | rays, rows | The search's own parallel prefix, which makes eight moves at once. |
 | search, planner, worker, probes | The search goes in rounds. A planner gives each thread the branches that are surest to be needed. |
-| pruning, memo, recent | It drops a position once the enemy's permanent discs, or what it remembers, show that it can't be good enough. |
+| pruning, memo, recent | It drops a position once the enemy's permanent discs, or what it remembers, show that it can't be good enough. The memo starts small, and grows eightfold between rounds. |
 | last_cells, last_three | The last eight empty cells stay in vectors, and regions with an odd number of them go first. |
 | children, ordering, regions, lookahead | Earlier, moves that leave few replies go first. From 12 empty cells, a network's estimate counts too, and odd regions get a bonus. |
 | network, features, weights.bin | The network, which also guesses where the margin is. It can change how long a search takes, and never a margin. train/main.stet makes its weights. |

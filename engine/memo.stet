@@ -52,7 +52,19 @@ type Bucket {
 
 pub const bucket_bytes = 64
 
-pub type Memo { buckets: List<Bucket> } where buckets.size > 0
+// Each table is this many times as large as the last, so the ones that are outgrown cost little.
+const growth = 8
+
+// A memo that grows starts with at least this many buckets, and fewer than nine times as many.
+const first_buckets = 1024
+
+pub type Memo {
+  buckets: List<Bucket>,
+
+  // How many more buckets it may take. An outgrown table gives none back, since it's held while
+  // it's copied, and the allocator may keep it after that.
+  spare: Size,
+} where buckets.size > 0
 
 // All that it remembers is true on this board.
 pub spec fn Memo.is_true(self, board: Cells) -> Bool {
@@ -64,11 +76,34 @@ pub spec fn Memo.is_true(self, board: Cells) -> Bool {
   }
 }
 
-pub fn Memo.new(bucket_count: Size) -> Memo {
-  require bucket_count > 0
+// It starts small, and all of its tables together never have more than `most_buckets`.
+pub fn Memo.new(most_buckets: Size) -> Memo {
+  require most_buckets > 0
   claim every board: Cells { result.is_true(board) }
 
-  Memo { buckets: List.filled(bucket_count, Bucket {}) }
+  // The first table has one part of the buckets, the second `growth` parts, and so on.
+  var parts = 1
+  while most_buckets / first_buckets > growth * parts { parts = growth * parts + 1 }
+
+  count = most_buckets / parts
+  Memo { buckets: List.filled(count, Bucket {}), spare: most_buckets - count }
+}
+
+pub fn Memo.bucket_count(self) -> Size { @buckets.size }
+
+// Moves what it remembers to a larger table, if it may take one.
+pub fn Memo.grow(edit self) {
+  claim every board: Cells { not (old self).is_true(board) or @is_true(board) }
+
+  count = growth * @buckets.size
+  if count > @spare { return }
+  @spare -= count
+  for bucket in replace(edit @buckets, List.filled(count, Bucket {})) {
+    for at in 0..3 {
+      entry = Entry { own: bucket.own[at], enemy: bucket.enemy[at], known: bucket.known[at] }
+      if entry.own | entry.enemy != 0 { @learn(entry) }
+    }
+  }
 }
 
 pub inline fn Memo.prefetch(self, own: Cells, enemy: Cells) { @buckets.prefetch(@slot(own, enemy)) }

@@ -38,3 +38,26 @@ test "a position gets only bounds that were put for it, and at once the latest" 
     }
   }
 }
+
+test "a memo forgets nothing when it grows" (puts: List<(u64, u64, Margin)>) {
+  var memo = Memo.new(9 * first_buckets)
+  for own in 1..4000 { memo.put(u64(own), 0, Known.of(own % 64, -1, own % 64)) }
+  for (own, enemy, bound) in puts { memo.put(own | 1, enemy, Known.of(bound, 0, none)) }
+
+  before = memo
+  memo.grow()
+  expect memo.bucket_count() > before.bucket_count()
+  for own in 1..4000 { expect memo.get(u64(own), 0) == before.get(u64(own), 0) }
+  for (own, enemy, _) in puts {
+    expect memo.get(own | 1, enemy) == before.get(own | 1, enemy)
+  }
+}
+
+type BucketCount = Int where 1 <= it <= 100_000
+
+test "a memo starts small, and grows to use most of the buckets that it may" (most: BucketCount) {
+  var memo = Memo.new(most)
+  expect memo.bucket_count() < 9 * first_buckets
+  for _ in 0..3 { memo.grow() }
+  expect 0.87 * F64(most) < F64(memo.bucket_count()) and memo.bucket_count() <= most
+}

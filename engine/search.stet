@@ -35,6 +35,10 @@ const most_workers = 256
 // A worker's own memory has to stay in its core's cache.
 const most_recent = 4096
 
+// The memo grows once a search has looked at this many positions for each bucket, when it's about
+// full. That mustn't depend on the limit, or one that's enough could change the search.
+const positions_per_bucket = 128
+
 pub type WorkerCount = Int where it >= 1
 
 pub type Search {
@@ -56,8 +60,8 @@ pub spec fn Search.is_true(self, board: Cells) -> Bool {
 }
 
 pub data Options {
-  // The most memory to use for remembering positions. A deep search takes all of it at the start,
-  // so the machine has to have that much. Small endings take less. The workers need a little more.
+  // The most memory to use for remembering positions. A search starts with little, and takes more
+  // as it goes. Each worker also needs up to 1 MiB of its own.
   memory_bytes: Size = 64 << 20,
 
   // Turning this off changes how long a search takes, and never its margin.
@@ -92,7 +96,7 @@ pub fn Search.new(board: Cells, empty_count: Int, options: Options) -> Search {
   allowed_slots = options.memory_bytes / 2 / worker_count / recent.slot_bytes
   slot_count = max(min(min(scale >> 4, most_recent), allowed_slots), 1)
   bytes_left = options.memory_bytes - worker_count * slot_count * recent.slot_bytes
-  bucket_count = max(min(scale >> 6, bytes_left / memo.bucket_bytes), 1)
+  most_buckets = max(min(scale / 56, bytes_left / memo.bucket_bytes), 1)
 
   shape = Shape.new(board)
   workers = List.filled_by(worker_count, _ => Worker {
@@ -100,7 +104,7 @@ pub fn Search.new(board: Cells, empty_count: Int, options: Options) -> Search {
     ahead: Lookahead.new(options.max_positions),
   })
 
-  Search { shape, max_positions: options.max_positions, shared: Memo.new(bucket_count), workers }
+  Search { shape, max_positions: options.max_positions, shared: Memo.new(most_buckets), workers }
 }
 
 pub fn Search.positions(self) -> Int { @workers.sum(worker => worker.positions()) }
@@ -198,6 +202,8 @@ fn Search.run_round(edit self, edit probes: [Probe], bars: [Bar]) {
 
     return
   }
+
+  if @positions() > positions_per_bucket * @shared.bucket_count() { @shared.grow() }
 
   share = (@positions() / round_divisor).clamp(@shortest_round, longest_round)
   picks = planner.pick(probes, bars, @shape.board, @workers.size)
