@@ -1,3 +1,4 @@
+import sim
 import ../tests/plain { scattered }
 import ../tests/samples { child_of }
 import ./rays
@@ -62,4 +63,25 @@ test "every worker takes part in an ending that has the plain margin" {
   var search = hurried(game, 4, 100, 1 << 20)
   expect search.margins([child_of(game)]) == [game.margin()]
   expect search.workers.all(worker => worker.positions() > 0)
+}
+
+// Counts the bytes that a search asks for, freed or not, if its memo grows as far as it can.
+fn bytes_at_most(empties: Int, options: Options) -> Int {
+  sim.bytes_allocated(() => {
+    var search = Search.new(u64.max_value(), empties, options)
+    for _ in 0..8 { search.shared.grow() }
+  })
+}
+
+type Allowance = Int where 0 <= it <= 8 << 20
+
+test "a search's tables keep within memory_bytes, however far they grow" (
+  memory_bytes: Allowance,
+  empties: u8,
+  workers: u8,
+) {
+  options = Options { memory_bytes, workers: 1 + Int(workers) }
+  least = bytes_at_most(64 - empties % 65, Options { ..options, memory_bytes: 0 })
+  expect least <= 4096 * options.workers
+  expect bytes_at_most(64 - empties % 65, options) <= memory_bytes + least
 }

@@ -25,6 +25,12 @@ fn cases() -> List<Case> {
     for is_scored in [false, true] { all.push(Case { position: opening(), is_scored, options }) }
   }
 
+  // These search for long enough to take all that they may.
+  for (memory_bytes, max_positions) in [(8 * mebibyte, 100_000_000), (64 * mebibyte, 20_000_000)] {
+    options = Options { memory_bytes, max_positions }
+    all.push(Case { position: opening(), is_scored: false, options })
+  }
+
   var rng = random.new(1)
   for _ in 0..100 {
     all.push(Case {
