@@ -85,3 +85,21 @@ test "a search's tables keep within memory_bytes, however far they grow" (
   expect least <= 4096 * options.workers
   expect bytes_at_most(64 - empties % 65, options) <= memory_bytes + least
 }
+
+// NOTES.md allows each worker this many positions past the limit.
+const most_past_limit = 50_000
+
+// Returns a search that has already looked at that many positions, and may look at `left` more.
+fn under_way(game: plain.Game, workers: Int, searched: Int, left: Int) -> Search {
+  options = Options { workers, memory_bytes: 1 << 18, max_positions: searched + left }
+  var search = Search.new(~game.cells_with(:hole), game.cells_with(:empty).count_ones(), options)
+  search.workers[0].pruner.positions = searched
+  search
+}
+
+test "a search of a billion positions stops soon after its limit" {
+  game = scattered(21, 23)
+  var search = under_way(game, 1, 1_000_000_000, 0)
+  expect search.margins([child_of(game)]) fails TooManyPositions { .. }
+  expect search.positions() - 1_000_000_000 <= most_past_limit
+}
