@@ -103,3 +103,33 @@ test "a search of a billion positions stops soon after its limit" {
   expect search.margins([child_of(game)]) fails TooManyPositions { .. }
   expect search.positions() - 1_000_000_000 <= most_past_limit
 }
+
+test "a search of any size stops soon after its limit" (
+  seed: u64,
+  empties: u8,
+  workers: u8,
+  left: u16,
+) {
+  set_time_limit(120s)
+  game = scattered(seed, 16 + empties % 16)
+  searched = each(20_000_000, 1_000_000_000_000)
+  var search = under_way(game, 1 + workers % 2, searched, left)
+  _ = search.margins([child_of(game)]) catch _ { [] }
+  expect search.positions() - searched - left <= search.workers.size * most_past_limit
+}
+
+// A worker can't stop partway through a step, and may begin its longest just as a round ends.
+test "the longest round leaves room for any last step" (seed: u64, empties: u8) {
+  game = scattered(seed, 8 + empties % 40)
+  var search = under_way(game, 1, 0, most_past_limit), probe = Probe { position: child_of(game) }
+  search.workers[0].advance(search.shared, edit probe, 0, 1)
+  expect longest_round + search.positions() <= most_past_limit
+}
+
+// Guessing at margins, and weighing the moves of a solution's line, come between rounds.
+test "a search that passed its limit between rounds begins no other" (seed: u64, empties: u8) {
+  game = scattered(seed, 12 + empties % 40)
+  var search = under_way(game, 1, 1_000_000_000, -1)
+  expect search.probe(child_of(game), 0) fails TooManyPositions { .. }
+  expect search.positions() == 1_000_000_000
+}

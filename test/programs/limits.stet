@@ -6,9 +6,9 @@ import ../../engine/children { Child }
 import ../../engine/drawing
 import ../../engine/position { Position }
 import ../../engine/search { Options, Search }
-import ./samples { random_position }
+import ./samples { opening, random_position }
 
-// NOTES.md allows each worker about this many positions past the limit.
+// NOTES.md allows each worker this many positions past the limit.
 const most_in_round = 50_000
 
 const many_moves = """
@@ -25,6 +25,10 @@ const many_moves = """
 fn main() -> u8 {
   if not stops_in_time(drawing.parse(many_moves, :white), Options { max_positions: 100_000 }) {
     return io.report(1, "a search of a position with many moves went too far past its limit")
+  }
+
+  if not stops_in_time(opening(), Options { max_positions: 100_000_000 }) {
+    return io.report(1, "a long search of the opening went too far past its limit")
   }
 
   var rng = random.new(1)
