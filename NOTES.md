@@ -20,6 +20,6 @@ There are none.
 - Any arrangement of discs is a position, even one that no game could reach.
 - A drawing's rows have to be of one length, and a space isn't a symbol. `draw` leaves off rows and columns at the bottom and right that are all holes.
 - Where several moves are equally good, `solve` may give any of them, and which one can depend on the options. `score_moves` lists them in the order of their cells.
-- A search that goes past `max_positions` fails with `TooManyPositions`, and gives no estimate. Its workers first finish the round that they're in, which takes each some 4,000 to 50,000 positions, or up to 70,000 in a search of tens of millions. Positions that it looks at only to order moves count too. An ending of eight empty cells or fewer is always solved, and so are the last eight cells of a solution's line, so `positions_searched` can be a little over the limit.
+- A search that goes past `max_positions` fails with `TooManyPositions`, and gives no estimate. Its workers first finish the round that they're in, which takes each at most 50,000 positions past the limit, in a search of any size. Positions that it looks at only to order moves count too. An ending of eight empty cells or fewer is always solved, and so are the last eight cells of a solution's line, so `positions_searched` can be a little over the limit.
 - An ending of fewer than 12 empty cells is searched on the caller's thread alone.
 - Empty cells that the solver can show nobody will ever play don't count toward those sizes, and cost it no more than holes.

@@ -23,7 +23,10 @@ import ./worker { Job, Worker }
 // Rounds grow with a search, since each ends with a wait for the slowest thread. But work on a
 // branch that's no longer needed only stops between rounds, so they stay a small part of it.
 const round_divisor = 800
-const longest_round = 50_000
+
+// A worker may go 50,000 positions past the limit, and always finishes the step that it's in. The
+// longest step is a look ahead, which can itself run a little over.
+const longest_round = 49_000 - ordering.longest_look
 
 // With fewer empty cells, a search is over before threads would help.
 const threaded_cells = 12
@@ -197,12 +200,16 @@ fn Search.run_round(edit self, edit probes: [Probe], bars: [Bar]) {
   // The last few cells take no time, so they need no plan, and are searched even past the limit.
   if probes.all(probe => probe.position.empties(@shape.board) <= last_cells.most_cells) {
     for root, edit probe in probes {
-      if probe.bound is none { @workers[0].advance(@shared, edit probe, bars[root], 0) }
+      if probe.bound is none {
+        @workers[0].advance(@shared, edit probe, bars[root], Int.max_value())
+      }
     }
 
     return
   }
 
+  // Looking ahead since the last round may have passed the limit.
+  @check_limit()
   if @positions() > positions_per_bucket * @shared.bucket_count() { @shared.grow() }
 
   share = (@positions() / round_divisor).clamp(@shortest_round, longest_round)
@@ -234,6 +241,10 @@ fn Search.run_round(edit self, edit probes: [Probe], bars: [Bar]) {
 
   // The limit mustn't shorten a round. That would change the search, which could then need more
   // positions than it does with no limit.
+  @check_limit()
+}
+
+fn Search.check_limit(self) {
   if @max_positions is some(max_positions) and @positions() > max_positions {
     fail TooManyPositions { max_positions }
   }

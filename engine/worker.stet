@@ -75,12 +75,12 @@ pub simd fn Worker.advance(edit self, shared: Memo, edit probe: Probe, bar: Bar,
   Child { own, enemy, .. } = copy probe.position
   empties = probe.position.empties(@pruner.shape.board)
   if probe.branches.is_empty() {
+    if @effort() >= limit { return }
     if empties <= last_cells.most_cells {
       probe.bound = last_cells.probe(edit @pruner, own, enemy, bar)
       return
     }
 
-    if @effort() >= limit { return }
     @open(shared, edit probe, bar)
     if probe.bound is not none { return }
   }
