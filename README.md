@@ -33,7 +33,7 @@ fn main() {
 
 A cell is the number `8 * row + column`, from 0 at the top left, and a set of cells is a u64 with a bit for each. `Options` has `max_positions` (no limit by default), `memory_bytes` (64 MiB at most by default), `prune_with_permanent` and `workers`, the number of threads (4 by default, and a search uses at most 256). The same call always gives the same result, on any number of cores.
 
-`memory_bytes` is a ceiling, so it can be generous. A search starts with under 1 MiB of it on four workers, and takes more as it goes, at most 5 bytes for each position that it has looked at. Each worker also needs up to 1 MiB of its own, which isn't counted in `memory_bytes`. So with up to four workers, a search of a million positions or fewer holds under 16 MiB. A long search that really needs more than the machine has may still run out, which ends the program.
+`memory_bytes` is a ceiling, so it can be generous. A search starts with under 1 MiB of it on four workers, and takes more as it goes, at most 5 bytes for each position that it has looked at. Each worker also needs memory of its own, which isn't counted in `memory_bytes`. That's usually under half a MiB, and at most 2 MiB. So with up to four workers, a search of a million positions or fewer holds under 16 MiB. A long search that really needs more than the machine has may still run out, which ends the program.
 
 demo/main.stet is a longer example:
 
@@ -59,7 +59,7 @@ bench/review.stet is an app's review of 24 random games on four boards. It solve
 
     stet build bench/review.stet -o tmp/review && tmp/review > /dev/null
 
-That takes 4.4 s and 10.5 MB on four idle cores of a recent x86-64 processor, and 12 s on one. Without AVX-512, expect nearly twice as long. Each round waits for its slowest thread, so where the cores are busy with other work, `workers: 1` can be as quick, and it does less work.
+That takes 4.4 s and 11 MB on four idle cores of a recent x86-64 processor, and 12 s on one. Without AVX-512, expect nearly twice as long. Each round waits for its slowest thread, so where the cores are busy with other work, `workers: 1` can be as quick, and it does less work.
 
 bench/main.stet solves eight random endings on each of four boards, with and without pruning by permanent discs:
 
@@ -97,7 +97,8 @@ These hold on every board. The laws are in proved.stet and discs.stet, and rest 
 ## What's only tested
 The tests compare the package with a plain version that works a cell at a time (tests/plain.tests), on generated boards with holes. The scripts in test/ run the larger positions in test/programs/ as optimized builds, on real threads.
 - **The solver does return an answer,** with no panic. Its margins are compared with the plain version's up to 13 empty cells, with a textbook search's on boards with holes at 18 to 20, and with five published Othello endings of 20 to 23. Tests also run 2 to 8 workers in very short rounds and with little memory, and give a small ending any values of the options.
-- **A limit that's enough changes nothing, and one that's far too low stops the search.** The first is tried on endings of up to 20 empty cells, with 1 to 8 workers. The second is tried on 24 to 53, with limits of up to half a million, which a search may pass by at most 50,000 positions for each worker.
+- **A limit that's enough changes nothing, and one that's far too low stops the search.** The first is tried on endings of up to 20 empty cells, with 1 to 8 workers and with a memo that grows. The second is tried on 24 to 53 with limits of up to half a million, on the opening with 100 million, and on searches whose count starts at a trillion. A search may pass its limit by at most 50,000 positions for each worker.
+- **A search keeps within `memory_bytes`, and a short one holds little.** One test counts the bytes that its tables ask for. test/memory.sh measures the peaks of some 100 searches, with 1 to 8 workers and up to 2 TiB allowed. A worker's own memory isn't capped by the code: those searches need under 1 MiB for each, and so did the worst of some 3,000 odd boards that were measured by hand.
 - **Which discs get marked permanent.** The proofs would allow marking none, so tests have drawings for each way of finding them, and check every entry of the line table.
 - **Which empty cells the search leaves out.** The proofs would allow leaving them all in, so tests check that nooks, and walled-off rooms with at most one side's discs, cost no more than holes. Other cells that can't be played may still slow it.
 - **The same call gives the same solution.**

@@ -64,7 +64,7 @@ pub spec fn Search.is_true(self, board: Cells) -> Bool {
 
 pub data Options {
   // The most memory to use for remembering positions. A search starts with little, and takes more
-  // as it goes. Each worker also needs up to 1 MiB of its own.
+  // as it goes. Each worker also needs up to 2 MiB of its own.
   memory_bytes: Size = 64 << 20,
 
   // Turning this off changes how long a search takes, and never its margin.

@@ -9,8 +9,10 @@ import ./samples { opening, random_position }
 
 const mebibyte = 1 << 20
 
-// README.md allows each worker this much of its own, and a search this much for each position.
+// README.md allows each worker twice this much of its own, to leave room for boards unlike these.
 const worker_bytes = mebibyte
+
+// README.md allows a search this much for each position.
 const position_bytes = 5
 
 // NOTES.md allows each worker this many positions past the limit.
