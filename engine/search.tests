@@ -86,6 +86,14 @@ test "a search's tables keep within memory_bytes, however far they grow" (
   expect bytes_at_most(64 - empties % 65, options) <= memory_bytes + least
 }
 
+test "a search's memo grows as it goes" {
+  game = scattered(21, 23)
+  var search = Search.new(~game.cells_with(:hole), 23, Options { max_positions: 400_000 })
+  at_first = search.shared.bucket_count()
+  expect search.margins([child_of(game)]) fails TooManyPositions { .. }
+  expect search.shared.bucket_count() > at_first
+}
+
 // NOTES.md allows each worker this many positions past the limit.
 const most_past_limit = 50_000
 
