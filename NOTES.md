@@ -10,7 +10,9 @@ There are none.
 4. The margin that the solver gives is the exact result of perfect play, and pruning with permanent discs never changes it. Nor does the number of workers, the memory, or the network that orders the moves.
 5. The moves that the solver gives are legal, and reach the margin that it gives.
 6. A limit that's enough changes nothing, for any ending and any number of workers. With a `max_positions` of at least the `positions_searched` that `solve` reports with no limit, it gives the very same solution. With less, it gives that solution or fails.
-7. A search never holds more than `memory_bytes`, apart from its workers' own memory, and a short search holds little, however much is allowed. With up to four workers, one that has looked at a million positions or fewer holds under 16 MiB. That goes for `solve` and `score_moves` alike.
+7. A search never holds more than `memory_bytes`, apart from its workers' own memory, and a short search holds little, however much is allowed. With up to four workers, one that has looked at a million positions or fewer holds under 16 MiB. That goes for `solve` and `score_moves`, and for an analysis over its whole life.
+8. Every range in an analysis's report contains the margin of perfect play, whatever the budgets, goals, options and moves played. So a verdict is never wrong.
+9. Thinking in slices gives what thinking in one go gives. Toward one goal, any budgets end in the very same report, count included.
 
 ## Other rules
 - A board is any shape that fits in 8 rows and 8 columns. A larger one is refused.
@@ -23,3 +25,8 @@ There are none.
 - A search that goes past `max_positions` fails with `TooManyPositions`, and gives no estimate. Its workers first finish the round that they're in, which takes each at most 50,000 positions past the limit, in a search of any size. Positions that it looks at only to order moves count too. An ending of eight empty cells or fewer is always solved, and so are the last eight cells of a solution's line, so `positions_searched` can be a little over the limit.
 - An ending of fewer than 12 empty cells is searched on the caller's thread alone.
 - Empty cells that the solver can show nobody will ever play don't count toward those sizes, and cost it no more than holes.
+- Thinking never widens a range, and a move that's played leaves a range at least as tight as that move's. Before any thinking, a side with P discs marked permanent, on a board of N cells, is known to end no worse than 2P − N.
+- A suggested move's highest is never below the position's lowest. If any move's lowest is 0 or more, it has the greatest lowest.
+- After a move, a position's lowest can be known before it's known which move reaches it. The two rules for a suggestion could then clash. So until that move is found, the report gives the moves with the greatest lowest, if that's 0 or more, a highest of at least the position's lowest.
+- Thinking may pass its budget by 50,000 positions for each worker. A budget of zero or less, or a goal that's already met, searches nothing. If the goal is met as the budget runs out, it says that the goal is met.
+- Over random endings of 22 to 24 empty cells, who wins takes at most a third of the positions that `solve` does. The margin takes at most a fifth more than `solve`, and every move at most a fifth more than `score_moves`.
