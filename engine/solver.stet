@@ -93,7 +93,7 @@ pub fn score_moves(position: Position, options: Options = Options {}) -> List<Sc
   scored.sorted_by(entry => -entry.margin)
 }
 
-spec fn is_in(position: Position, reach: Reach) -> Bool {
+pub spec fn is_in(position: Position, reach: Reach) -> Bool {
   reach.covers(position.board, position.black, position.white)
 }
 
@@ -105,7 +105,7 @@ fn search_for(position: Position, reach: Reach, options: Options) -> Search {
 }
 
 // Returns the position as the player to move sees it.
-fn seen(position: Position) -> Child {
+pub fn seen(position: Position) -> Child {
   claim every reach: Reach {
     if is_in(position, reach) {
       result.is_on(reach.cells()) and result.margin(reach.cells()) == position.perfect_margin()
@@ -146,7 +146,7 @@ fn best_move(edit search: Search, position: Position, reach: Reach, margin: Int)
   :place(search.best_cell(seen(position), margin))
 }
 
-fn played(position: Position, move: Move) -> Position {
+pub fn played(position: Position, move: Move) -> Position {
   claim try_move(position, move) == result, result.turn != position.turn
   claim every reach: Reach { not is_in(position, reach) or is_in(result, reach) } by {
     if is_in(position, reach) and move is :place(cell) {

@@ -1,7 +1,7 @@
 // Why permanent discs bound the margin of perfect play, by induction on the empty cells.
 part of pruning
 
-proof fn kept_discs_bound_the_margin(
+pub proof fn kept_discs_bound_the_margin(
   shape: Shape,
   own: Cells,
   enemy: Cells,
