@@ -2,11 +2,15 @@
 
 pub module
 
+import ./engine/analysis
 import ./engine/drawing
 import ./engine/grid
 import ./engine/position
+import ./engine/ranges
 import ./engine/search
 import ./engine/solver
+import ./engine/standing
+import ./engine/margins
 
 pub type WorkerCount = search.WorkerCount
 
@@ -22,6 +26,14 @@ pub type Position = position.Position
 pub type Options = search.Options
 pub type Solution = solver.Solution
 pub type ScoredMove = solver.ScoredMove
+
+// A search that an app can read at any time, and carry through a game.
+pub type Analysis = analysis.Analysis
+pub type Report = standing.Report
+pub type RangedMove = standing.RangedMove
+pub type Range = ranges.Range
+pub type Margin = margins.Margin
+pub type Verdict = ranges.Verdict
 
 pub type DrawingError = drawing.DrawingError
 pub type SetupError = position.SetupError

@@ -98,7 +98,7 @@ pub spec fn is_in(position: Position, reach: Reach) -> Bool {
 }
 
 // The search takes the empty cells that are out of reach to be holes.
-fn search_for(position: Position, reach: Reach, options: Options) -> Search {
+pub fn search_for(position: Position, reach: Reach, options: Options) -> Search {
   claim result.is_true(reach.cells())
 
   Search.new(reach.cells(), (position.empty() & reach.cells()).count_ones(), options)

@@ -1,0 +1,54 @@
+// What must be so of every report, as NOTES.md and README.md word it.
+import ../engine/position { Move, Position }
+import ../engine/standing { RangedMove, Report }
+import ./samples { game_of }
+
+// Returns the suggested move, with its range.
+pub fn suggested(report: Report) -> RangedMove? {
+  report.moves.first_where(entry => entry.move == report.suggestion)
+}
+
+// The report agrees with itself, and with the position's permanent discs.
+pub fn expect_in_order(report: Report) {
+  Report { position, range, moves, .. } = report
+  expect moves.size == position.moves().size
+  expect position.moves().all(move => moves.any(entry => entry.move == move))
+  expect moves
+    .map(entry => (-entry.range.lowest, -entry.range.highest, cell_of(entry.move)))
+    .is_sorted()
+
+  expect (report.verdict == :win) == (range.lowest > 0)
+  expect (report.verdict == :loss) == (range.highest < 0)
+  expect (report.verdict == :draw) == (range.lowest == 0 and range.highest == 0)
+
+  expect range.lowest >= worst_margin(position, position.turn)
+  expect -range.highest >= worst_margin(position, position.turn.other())
+
+  expect (report.suggestion is none) == position.is_over()
+  if position.is_over() {
+    expect range.lowest == range.highest
+    return
+  }
+
+  hint = suggested(report) else panic("the suggested move is listed")
+  expect hint.range.highest >= range.lowest
+  if moves[0].range.lowest >= 0 { expect hint.range.lowest == moves[0].range.lowest }
+}
+
+fn cell_of(move: Move) -> Int {
+  if move is :place(cell) { cell } else { 0 }
+}
+
+fn worst_margin(position: Position, side: position.Side) -> Int {
+  2 * (position.permanent() & position.discs(side)).count_ones() - position.board.count_ones()
+}
+
+// Its ranges contain the margins of the plain version.
+pub fn expect_true(report: Report) {
+  game = game_of(report.position)
+  expect report.range.lowest <= game.margin() <= report.range.highest
+  for entry in report.moves {
+    next = if entry.move is :place(cell) { game.placed(cell) } else { game.passed() }
+    expect entry.range.lowest <= -next.margin() <= entry.range.highest
+  }
+}
