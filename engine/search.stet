@@ -197,8 +197,30 @@ fn Search.run_round(edit self, edit probes: [Probe], bars: [Bar]) {
   proved require @is_true(board), are_true(probes, probes, board, bars)
   claim @is_true(board), are_true(probes, old probes, board, bars)
 
-  // The last few cells take no time, so they need no plan, and are searched even past the limit.
-  if probes.all(probe => probe.position.empties(@shape.board) <= last_cells.most_cells) {
+  // The last few cells take no time, so they're searched even past the limit.
+  if @are_last_cells(probes) { return @advance(edit probes, bars) }
+
+  // Looking ahead since the last round may have passed the limit.
+  @check_limit()
+  @advance(edit probes, bars)
+
+  // The limit mustn't shorten a round. That would change the search, which could then need more
+  // positions than it does with no limit.
+  @check_limit()
+}
+
+fn Search.are_last_cells(self, probes: [Probe]) -> Bool {
+  probes.all(probe => probe.position.empties(@shape.board) <= last_cells.most_cells)
+}
+
+// Takes the probes one round further, whatever the limit.
+pub fn Search.advance(edit self, edit probes: [Probe], bars: [Bar]) {
+  spec board = old @shape.board
+  proved require @is_true(board), are_true(probes, probes, board, bars)
+  claim @is_true(board), are_true(probes, old probes, board, bars)
+
+  // The last few cells need no plan.
+  if @are_last_cells(probes) {
     for root, edit probe in probes {
       if probe.bound is none {
         @workers[0].advance(@shared, edit probe, bars[root], Int.max_value())
@@ -208,8 +230,6 @@ fn Search.run_round(edit self, edit probes: [Probe], bars: [Bar]) {
     return
   }
 
-  // Looking ahead since the last round may have passed the limit.
-  @check_limit()
   if @positions() > positions_per_bucket * @shared.bucket_count() { @shared.grow() }
 
   share = (@positions() / round_divisor).clamp(@shortest_round, longest_round)
@@ -238,10 +258,6 @@ fn Search.run_round(edit self, edit probes: [Probe], bars: [Bar]) {
 
     hand_in(edit worker, edit probes, edit @shared, bars)
   }
-
-  // The limit mustn't shorten a round. That would change the search, which could then need more
-  // positions than it does with no limit.
-  @check_limit()
 }
 
 fn Search.check_limit(self) {
