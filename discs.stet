@@ -4,6 +4,7 @@ pub module
 
 import ./engine/analysis
 import ./engine/drawing
+import ./engine/goals
 import ./engine/grid
 import ./engine/position
 import ./engine/ranges
@@ -29,6 +30,8 @@ pub type ScoredMove = solver.ScoredMove
 
 // A search that an app can read at any time, and carry through a game.
 pub type Analysis = analysis.Analysis
+pub type Goal = goals.Goal
+pub type Outcome = analysis.Outcome
 pub type Report = standing.Report
 pub type RangedMove = standing.RangedMove
 pub type Range = ranges.Range

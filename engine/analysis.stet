@@ -1,11 +1,28 @@
 // A search that can be read at any time.
+//
+// It thinks in steps, and a budget only decides how many it takes. So slices change nothing.
+import ./goals { Goal, Question }
+import ./margins { opposite }
 import ./position { Position }
+import ./probes { Probe }
+import ./ranges
 import ./reach { Reach }
 import ./search { Options, Search }
-import ./solver
+import ./solver { seen }
 import ./standing { Report, Standing }
 
-pub type Analysis { standing: Standing, reach: Reach, search: Search }
+// Why thinking stopped. If both are so, it's `goal_met`.
+pub type Outcome = goal_met | budget_spent
+
+// The unfinished work on a question. Its probe is of the position after the move.
+type Inquiry { question: Question, probe: Probe }
+
+pub type Analysis {
+  standing: Standing,
+  reach: Reach,
+  search: Search,
+  inquiries: List<Inquiry> = [],
+}
 
 // It searches nothing yet. `max_positions` plays no part, since each think has its own budget.
 pub fn Analysis.new(start: Position, options: Options = Options {}) -> Analysis {
@@ -16,3 +33,48 @@ pub fn Analysis.new(start: Position, options: Options = Options {}) -> Analysis 
 
 // Says what's known so far. It searches nothing.
 pub fn Analysis.report(self) -> Report { @standing.report(@search.positions()) }
+
+// Searches until the goal is met, or it has looked at `budget` more positions. Each worker may go
+// up to 50,000 past that.
+pub fn Analysis.think(edit self, goal: Goal, budget: Int) -> Outcome {
+  before = @search.positions()
+  while not goals.is_met(goal, @standing) {
+    if @search.positions() - before >= budget { return :budget_spent }
+    @step(goal)
+  }
+
+  :goal_met
+}
+
+// Gives the goal's questions one round of the search.
+fn Analysis.step(edit self, goal: Goal) {
+  asked = @questions(goal)
+  var probes = List<Probe>()
+  for question in asked { probes.push(@resume(question)) }
+
+  @search.advance(edit probes, asked.map(question => opposite(question.bar)))
+  for at, probe in take probes {
+    question = asked[at]
+    if probe.bound is some(bound) {
+      @standing.narrow(question.at, ranges.of_bound(-bound, question.bar))
+    } else {
+      @inquiries.push(Inquiry { question, probe })
+    }
+  }
+
+  // Another goal's work is kept too, or an app that went back and forth would never finish either.
+  wanted = Goal.all.flat_map(any_goal => @questions(any_goal))
+  @inquiries.retain(inquiry => wanted.has(inquiry.question))
+}
+
+fn Analysis.questions(self, goal: Goal) -> List<Question> {
+  goals.questions(goal, @standing, @reach.cells())
+}
+
+// Takes out the work that's been done on a question, if there is any.
+fn Analysis.resume(edit self, question: Question) -> Probe {
+  at = @inquiries.find_where(inquiry => inquiry.question == question)
+    else return Probe { position: seen(@standing.choices[question.at].next) }
+
+  @inquiries.swap_remove(at).probe
+}

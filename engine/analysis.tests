@@ -1,20 +1,28 @@
-import ../tests/plain { scattered }
-import ../tests/reports { expect_in_order, expect_true }
+import ../tests/plain { cramped, scattered }
+import ../tests/reports { expect_in_order, expect_no_wider, expect_true, meets }
 import ../tests/samples { position_of }
 import ./drawing
-import ./position { Side }
+import ./position { Move, Side }
+import ./ranges { Range }
 
 fn parsed(rows: Str, turn: Side = :black) -> Position {
   drawing.parse(rows.replace("/", "\n"), turn)
 }
 
+fn disc_on(name: Str) -> Move { :place(8 * Int(name[1] - '1') + Int(name[0] - 'a')) }
+
+fn exactly(margin: Int) -> Range { Range { lowest: margin, highest: margin } }
+
 const small_ending = "#X...#/XX...O/XXOOOO/XXXXOO/.#OXOO/#..O.#"
 
 test "before any thinking, the small ending has the range of its permanent discs" {
-  report = Analysis.new(parsed(small_ending)).report()
+  var analysis = Analysis.new(parsed(small_ending))
+  report = analysis.report()
   expect report.positions_searched == 0
   expect -19 <= report.range.lowest <= 7 <= report.range.highest <= 23
   expect report.moves.size == 5 and report.suggestion is not none
+  expect analysis.think(each(Goal.all), each(0, -1, Int.min_value())) == :budget_spent
+  expect analysis.report() == report
 }
 
 test "a report is true before any thinking" (seed: u64, empties: u8, turn: Side) {
@@ -36,4 +44,86 @@ test "before any thinking, a hint gives away less than half of what any move wou
   }
 
   expect 2 * by_hints < by_any
+}
+
+test "the small ending is won by b6, and each move gets its margin" {
+  var analysis = Analysis.new(parsed(small_ending))
+  expect analysis.think(:who_wins, 1_000_000) == :goal_met
+  expect analysis.report().verdict == :win and analysis.report().suggestion == disc_on("b6")
+
+  expect analysis.think(:every_move, Int.max_value()) == :goal_met
+  report = analysis.report()
+  expect report.moves.map(entry => entry.move) == ["b6", "c2", "d2", "c6", "e2"].map(disc_on)
+  expect report.moves.map(entry => entry.range) == [7, 0, -2, -3, -7].map(exactly)
+  expect analysis.think(each(Goal.all), each(0, 1_000_000)) == :goal_met
+  expect analysis.report() == report
+}
+
+// Thinks, and checks all that doesn't take knowing the true margins.
+fn Analysis.think_checked(edit self, goal: Goal, budget: Int) -> Outcome {
+  before = @report()
+  outcome = @think(goal, budget)
+  after = @report()
+  expect_in_order(after)
+  expect_no_wider(before, after)
+  expect (outcome == :goal_met) == meets(after, goal)
+  if budget <= 0 or meets(before, goal) { expect after == before }
+  if outcome == :budget_spent {
+    expect after.positions_searched - before.positions_searched >= budget
+  }
+
+  outcome
+}
+
+test "reports stay true, whatever the goals, budgets and options" (
+  seed: u64,
+  empties: u8,
+  options: Options,
+  thinks: [(Goal, i8); 6],
+) {
+  var analysis = Analysis.new(position_of(scattered(seed, empties % 10), :black), options)
+  for (goal, budget) in thinks {
+    _ = analysis.think_checked(goal, budget)
+    expect_true(analysis.report())
+  }
+}
+
+test "any slices end in the report of one long think" (
+  seed: u64,
+  empties: u8,
+  workers: u8,
+  memory_bytes: u16,
+  goal: Goal,
+  budgets: List<i16>,
+) {
+  start = position_of(cramped(seed, 18 - empties % 19), :black)
+  options = Options { workers: 1 + workers % 8, memory_bytes }
+  var whole = Analysis.new(start, options), sliced = Analysis.new(start, options)
+  expect whole.think_checked(goal, Int.max_value()) == :goal_met
+  expect whole.report().range.has(solver.solve(start).margin)
+
+  for budget in budgets { _ = sliced.think_checked(goal, budget) }
+  while sliced.think_checked(goal, 1) == :budget_spent {}
+  expect sliced.report() == whole.report()
+}
+
+test "the limit on positions plays no part" (seed: u64, goal: Goal) {
+  start = position_of(cramped(seed, 16), :black)
+  var free = Analysis.new(start), limited = Analysis.new(start, Options { max_positions: 0 })
+  expect limited.think(goal, Int.max_value()) == free.think(goal, Int.max_value())
+  expect limited.report() == free.report()
+}
+
+test "going back and forth between goals loses no work, even with no memory" {
+  start = position_of(scattered(0, 15), :black)
+  var apart = 0, mixed = Analysis.new(start, Options { memory_bytes: 0 })
+  for goal in Goal.all {
+    var alone = copy mixed
+    _ = alone.think(goal, Int.max_value())
+    apart += alone.report().positions_searched
+  }
+
+  while Goal.all.map(goal => mixed.think_checked(goal, 1)).has(:budget_spent) {
+    expect mixed.report().positions_searched <= 2 * apart
+  }
 }

@@ -80,11 +80,20 @@ simd fn weigh_by_network(
       child.estimate = i32((3 * deeper + child.estimate) / 4)
     }
 
-    // A lead counts for less once it's safe, and it's traded against the size of the tree.
-    lead = -Int(child.estimate) - target
-    value = 5 * lead + 7 * min(lead, 10 * per_disc) + 100 * Int(child.enemy & odd != 0)
-    child.promise = i32(value - tree_size(empty & ~child.enemy, child))
+    child.promise = promise(child, empty, odd, target)
   }
+}
+
+// Rates a move by its estimate, for passing a bar. `empty` is the empty cells before the move.
+pub fn promise_for(child: Child, empty: Cells, bar: Bar) -> i32 {
+  promise(child, empty, regions.odd(empty), per_disc * bar + per_disc / 2)
+}
+
+// A lead counts for less once it's safe, and it's traded against the size of the tree.
+inline fn promise(child: Child, empty: Cells, odd: Cells, target: Int) -> i32 {
+  lead = -Int(child.estimate) - target
+  value = 5 * lead + 7 * min(lead, 10 * per_disc) + 100 * Int(child.enemy & odd != 0)
+  i32(value - tree_size(empty & ~child.enemy, child))
 }
 
 // 16 times the logarithm, to base 2, of one more than the index.
@@ -112,9 +121,11 @@ pub simd fn first_bar(
 
   depth = ((empty.count_ones() - 8) / 2).clamp(1, deepest_look + 1)
   position = Child { own, enemy, moves: placements(own, enemy, empty) }
-  guess = ahead.estimate(shape, position, depth, -beyond, beyond, budget)
+  bar_near(ahead.estimate(shape, position, depth, -beyond, beyond, budget), shape.board)
+}
 
-  // A game that fills the board has a margin of the board's parity, so the bar goes between two.
-  parity = shape.board.count_ones() % 2
+// A game that fills the board has a margin of the board's parity, so the bar goes between two.
+pub fn bar_near(guess: Int, board: Cells) -> Bar {
+  parity = board.count_ones() % 2
   (2 * (guess - per_disc * parity).floor_div(2 * per_disc) + parity + 1).clamp(-64, 63)
 }

@@ -1,5 +1,5 @@
 // What's known of a margin before it has been found exactly.
-import ./margins { Margin, margin_ceiling }
+import ./margins { Bar, Margin, margin_ceiling }
 import ./permanent { Shape }
 import ./position { Position }
 import ./pruning
@@ -19,6 +19,15 @@ pub fn Range.opposite(self) -> Range { Range { lowest: -@highest, highest: -@low
 // Returns the margins that are in both ranges.
 pub fn Range.within(self, other: Range) -> Range {
   Range { lowest: max(@lowest, other.lowest), highest: min(@highest, other.highest) }
+}
+
+// Returns what a probe's answer shows: see margins.stet.
+pub fn of_bound(bound: Margin, bar: Bar) -> Range {
+  if bound > bar {
+    Range { lowest: bound, highest: 64 }
+  } else {
+    Range { lowest: -64, highest: bound }
+  }
 }
 
 pub fn verdict(range: Range) -> Verdict {

@@ -55,6 +55,12 @@ pub fn Standing.new(position: Position) -> Standing {
   standing
 }
 
+// Adds to what's known of a move.
+pub fn Standing.narrow(edit self, at: Size, found: Range) {
+  @choices[at].range = @choices[at].range.within(found)
+  @deduce()
+}
+
 // A position's margin is that of its best move.
 fn Standing.deduce(edit self) {
   lowest = @choices.map(choice => choice.range.lowest).max() else return
@@ -68,7 +74,7 @@ pub fn Choice.likeliest(self) -> Int {
 }
 
 // Returns the move to suggest, or none if the game is over.
-fn Standing.suggested(self) -> Choice? {
+pub fn Standing.suggested(self) -> Choice? {
   surest = try @choices.max_by(choice => (choice.range.lowest, choice.range.highest))
   if surest.range.lowest >= 0 { return surest }
 

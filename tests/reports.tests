@@ -1,5 +1,7 @@
 // What must be so of every report, as NOTES.md and README.md word it.
+import ../engine/goals { Goal }
 import ../engine/position { Move, Position }
+import ../engine/ranges { Range }
 import ../engine/standing { RangedMove, Report }
 import ./samples { game_of }
 
@@ -50,5 +52,28 @@ pub fn expect_true(report: Report) {
   for entry in report.moves {
     next = if entry.move is :place(cell) { game.placed(cell) } else { game.passed() }
     expect entry.range.lowest <= -next.margin() <= entry.range.highest
+  }
+}
+
+// No range in the later report is wider than it was.
+pub fn expect_no_wider(before: Report, after: Report) {
+  expect after.position == before.position and is_within(after.range, before.range)
+  for entry in after.moves {
+    expect before.moves.any(was => was.move == entry.move and is_within(entry.range, was.range))
+  }
+}
+
+pub fn is_within(inner: Range, outer: Range) -> Bool {
+  outer.lowest <= inner.lowest and inner.highest <= outer.highest
+}
+
+pub fn meets(report: Report, goal: Goal) -> Bool {
+  hint = suggested(report) else return true
+  match goal {
+    :who_wins => report.verdict == :loss
+      or (report.verdict == :win and hint.range.lowest > 0)
+      or (report.verdict == :draw and hint.range.lowest >= 0)
+    :margin => report.range.lowest == report.range.highest and hint.range == report.range
+    :every_move => report.moves.all(entry => entry.range.lowest == entry.range.highest)
   }
 }
