@@ -8,13 +8,13 @@ import ./probes { Probe }
 import ./ranges
 import ./reach { Reach }
 import ./search { Options, Search }
-import ./solver { seen }
+import ./solver
 import ./standing { Report, Standing }
 
 // Why thinking stopped. If both are so, it's `goal_met`.
 pub type Outcome = goal_met | budget_spent
 
-// The unfinished work on a question. Its probe is of the position after the move.
+// The unfinished work on a question.
 type Inquiry { question: Question, probe: Probe }
 
 pub type Analysis {
@@ -52,7 +52,8 @@ fn Analysis.step(edit self, goal: Goal) {
   var probes = List<Probe>()
   for question in asked { probes.push(@resume(question)) }
 
-  @search.advance(edit probes, asked.map(question => opposite(question.bar)))
+  bars = asked.map(question => opposite(question.bar))
+  @search.advance(edit probes, bars, if goal == :every_move { :each } else { :in_turn })
   for at, probe in take probes {
     question = asked[at]
     if probe.bound is some(bound) {
@@ -74,7 +75,7 @@ fn Analysis.questions(self, goal: Goal) -> List<Question> {
 // Takes out the work that's been done on a question, if there is any.
 fn Analysis.resume(edit self, question: Question) -> Probe {
   at = @inquiries.find_where(inquiry => inquiry.question == question)
-    else return Probe { position: seen(@standing.choices[question.at].next) }
+    else return Probe { position: question.child }
 
   @inquiries.swap_remove(at).probe
 }

@@ -5,8 +5,7 @@ import ./children { Child }
 import ./grid { Cells }
 import ./margins { Bar }
 import ./ordering { bar_near }
-import ./solver { seen }
-import ./standing { Choice, Standing }
+import ./standing { Standing }
 import ./ranges
 
 pub type Goal =
@@ -17,8 +16,8 @@ pub type Goal =
   // Each move's range is one number.
   | every_move
 
-// Asks whether the margin of the move at an index is above a bar.
-pub data Question { at: Size, bar: Bar }
+// Asks whether the margin of the move at an index, which leads to `child`, is above a bar.
+pub data Question { at: Size, child: Child, bar: Bar }
 
 pub fn is_met(goal: Goal, standing: Standing) -> Bool {
   hint = standing.suggested() else return true
@@ -38,8 +37,8 @@ pub fn is_met(goal: Goal, standing: Standing) -> Bool {
 pub fn questions(goal: Goal, standing: Standing, board: Cells) -> List<Question> {
   if is_met(goal, standing) { return [] }
   match goal {
-    :who_wins => [about_best_move(standing, board, next_bar(standing, board).clamp(-1, 0))]
-    :margin => [about_best_move(standing, board, next_bar(standing, board))]
+    :who_wins => about_best_move(standing, board, next_bar(standing, board).clamp(-1, 0))
+    :margin => about_best_move(standing, board, next_bar(standing, board))
     :every_move => about_each_move(standing, board)
   }
 }
@@ -50,15 +49,21 @@ fn next_bar(standing: Standing, board: Cells) -> Bar {
   bar_near(guess, board).clamp(standing.range.lowest, standing.range.highest - 1)
 }
 
-// One move that passes the bar is enough, so they're asked about in turn.
-fn about_best_move(standing: Standing, board: Cells, bar: Bar) -> Question {
-  empty = standing.position.empty() & board
-  at = standing.choices.find_max_by(choice => {
-    child = Child { ..seen(choice.next), estimate: i32(-choice.likeliest()) }
-    (choice.range.highest > bar, ordering.promise_for(child, empty, bar))
-  }) else panic("the game isn't over")
+// Asks about the moves that may pass the bar, in the order that a probe of the position would. One
+// that passed the last bar goes first.
+fn about_best_move(standing: Standing, board: Cells, bar: Bar) -> List<Question> {
+  var asked = List<Question>()
+  for at, choice in standing.choices {
+    if choice.range.highest > bar { asked.push(Question { at, child: choice.child(), bar }) }
+  }
 
-  Question { at, bar }
+  empty = standing.position.empty() & board
+  asked.sorted_by(question => {
+    (
+      standing.choices[question.at].range.lowest < bar,
+      -ordering.promise_for(question.child, empty, bar),
+    )
+  })
 }
 
 fn about_each_move(standing: Standing, board: Cells) -> List<Question> {
@@ -66,7 +71,7 @@ fn about_each_move(standing: Standing, board: Cells) -> List<Question> {
   for at, choice in standing.choices {
     if choice.range.is_exact() { continue }
     bar = bar_near(choice.guess, board).clamp(choice.range.lowest, choice.range.highest - 1)
-    asked.push(Question { at, bar })
+    asked.push(Question { at, child: choice.child(), bar })
   }
 
   asked

@@ -17,15 +17,29 @@ const most_doubt = 400
 // A worker has spare jobs, in case it finishes its first before the round ends.
 const jobs_per_worker = 8
 
+// Either each of a search's probes has to be answered, or they're of the moves of one position, in
+// order, and one that passes the bar is enough.
+pub type Need = each | in_turn
+
 // Returns separate branches of the unanswered probes, surest first. It splits the probes no further
 // than it has to, since a worker wastes nothing inside a branch of its own.
-pub fn pick(probes: [Probe], bars: [Bar], board: Cells, worker_count: Size) -> List<Pick> {
+pub fn pick(
+  probes: [Probe],
+  bars: [Bar],
+  board: Cells,
+  worker_count: Size,
+  need: Need = :each,
+) -> List<Pick> {
   var planner = Planner { board, split_cells: 65 }
   loop {
     planner.picks.clear()
     planner.next_split = 0
+    var doubt = 0
     for root, probe in probes {
-      if probe.bound is none { planner.visit(root, probe, bars[root], 0) }
+      if probe.bound is not none { continue }
+      if doubt > most_doubt { break }
+      planner.visit(root, probe, bars[root], doubt)
+      if need == :in_turn { doubt += doubt_after(probe, root, opposite(bars[root])) }
     }
 
     is_enough = planner.picks.count(pick => pick.doubt <= sure_doubt) >= worker_count

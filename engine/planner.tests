@@ -22,3 +22,10 @@ test "a move after one that looks like a win waits for those that are sure to be
   expect picked([under_way([20, 0]), under_way([-20, -20])], 3)
     == [(0, [0]), (1, [0]), (1, [1]), (0, [1])]
 }
+
+test "moves that are tried in turn wait for one that looks like a win" {
+  moves = under_way([20, 0]).branches
+  expect pick(moves, [-1, -1], 0xffff, 2, :each).map(pick => pick.doubt) == [0, 0]
+  expect pick(moves, [-1, -1], 0xffff, 2, :in_turn).map(pick => pick.doubt > sure_doubt)
+    == [false, true]
+}

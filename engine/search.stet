@@ -14,7 +14,7 @@ import ./memo { Entry, Memo }
 import ./ordering
 import ./perfect { placing }
 import ./permanent { Shape }
-import ./planner
+import ./planner { Need }
 import ./probes { Probe, bar_below }
 import ./pruning { Pruner }
 import ./recent { Recent }
@@ -214,7 +214,7 @@ fn Search.are_last_cells(self, probes: [Probe]) -> Bool {
 }
 
 // Takes the probes one round further, whatever the limit.
-pub fn Search.advance(edit self, edit probes: [Probe], bars: [Bar]) {
+pub fn Search.advance(edit self, edit probes: [Probe], bars: [Bar], need: Need = :each) {
   spec board = old @shape.board
   proved require @is_true(board), are_true(probes, probes, board, bars)
   claim @is_true(board), are_true(probes, old probes, board, bars)
@@ -233,7 +233,7 @@ pub fn Search.advance(edit self, edit probes: [Probe], bars: [Bar]) {
   if @positions() > positions_per_bucket * @shared.bucket_count() { @shared.grow() }
 
   share = (@positions() / round_divisor).clamp(@shortest_round, longest_round)
-  picks = planner.pick(probes, bars, @shape.board, @workers.size)
+  picks = planner.pick(probes, bars, @shape.board, @workers.size, need)
   busy_count = min(picks.size, @workers.size)
   for at, pick in take picks {
     invariant are_true(probes, old probes, board, bars),

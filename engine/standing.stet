@@ -1,5 +1,5 @@
 // What's known so far of a position and its moves, and the report that says it.
-import ./children { judge }
+import ./children { Child, judge }
 import ./network { per_disc }
 import ./permanent { Shape }
 import ./position { Move, Position }
@@ -68,8 +68,11 @@ fn Standing.deduce(edit self) {
   @range = @range.within(Range { lowest, highest })
 }
 
+// Returns where it leads, as the search sees that.
+pub fn Choice.child(self) -> Child { Child { ..seen(@next), estimate: i32(-@guess) } }
+
 // Returns the guess at its margin, as far as its range allows.
-pub fn Choice.likeliest(self) -> Int {
+fn Choice.likeliest(self) -> Int {
   @guess.clamp(per_disc * @range.lowest, per_disc * @range.highest)
 }
 
