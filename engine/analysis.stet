@@ -1,14 +1,14 @@
 // A search that can be read at any time.
 //
 // It thinks in steps, and a budget only decides how many it takes. So slices change nothing.
-import ./goals { Goal, Question }
+import ./goals { FirstBars, Goal, Question }
 import ./margins { opposite }
 import ./position { Position }
 import ./probes { Probe }
 import ./ranges
 import ./reach { Reach }
 import ./search { Options, Search }
-import ./solver
+import ./solver { seen }
 import ./standing { Report, Standing }
 
 // Why thinking stopped. If both are so, it's `goal_met`.
@@ -21,6 +21,7 @@ pub type Analysis {
   standing: Standing,
   reach: Reach,
   search: Search,
+  first_bars: FirstBars = FirstBars {},
   inquiries: List<Inquiry> = [],
 }
 
@@ -46,14 +47,39 @@ pub fn Analysis.think(edit self, goal: Goal, budget: Int) -> Outcome {
   :goal_met
 }
 
-// Gives the goal's questions one round of the search.
+// No step takes a worker more than 50,000 positions. It guesses just as `solve` and `score_moves`
+// do, so that it costs about the same.
 fn Analysis.step(edit self, goal: Goal) {
+  if @first_bars.of_position is none { return @guess_at_position() }
+  if goal == :every_move and @first_bars.of_moves is none { return @guess_at_moves() }
+  @ask(goal)
+}
+
+// This also sharpens the guesses that order the moves and give a hint.
+fn Analysis.guess_at_position(edit self) {
+  parent = seen(@standing.position)
+  bar = @search.first_bars([parent])[0]
+  @first_bars.of_position = bar
+
+  var children = @standing.choices.map(choice => choice.child())
+  @search.weigh(edit children, parent, bar)
+  for at, child in children { @standing.reguess(at, -Int(child.estimate)) }
+}
+
+fn Analysis.guess_at_moves(edit self) {
+  bars = @search.first_bars(@standing.choices.map(choice => seen(choice.next)))
+  @first_bars.of_moves = bars.map(bar => opposite(bar))
+}
+
+// Gives the goal's questions one round of the search.
+fn Analysis.ask(edit self, goal: Goal) {
   asked = @questions(goal)
   var probes = List<Probe>()
   for question in asked { probes.push(@resume(question)) }
 
   bars = asked.map(question => opposite(question.bar))
   @search.advance(edit probes, bars, if goal == :every_move { :each } else { :in_turn })
+  is_answered = probes.any(probe => probe.bound is not none)
   for at, probe in take probes {
     question = asked[at]
     if probe.bound is some(bound) {
@@ -63,13 +89,15 @@ fn Analysis.step(edit self, goal: Goal) {
     }
   }
 
-  // Another goal's work is kept too, or an app that went back and forth would never finish either.
+  // An answer can make other work needless. But work for any goal is kept, or an app that went back
+  // and forth between two might never finish either.
+  if not is_answered { return }
   wanted = Goal.all.flat_map(any_goal => @questions(any_goal))
   @inquiries.retain(inquiry => wanted.has(inquiry.question))
 }
 
 fn Analysis.questions(self, goal: Goal) -> List<Question> {
-  goals.questions(goal, @standing, @reach.cells())
+  goals.questions(goal, @standing, @first_bars, @reach.cells())
 }
 
 // Takes out the work that's been done on a question, if there is any.

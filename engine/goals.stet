@@ -4,9 +4,9 @@
 import ./children { Child }
 import ./grid { Cells }
 import ./margins { Bar }
-import ./ordering { bar_near }
+import ./ordering
 import ./standing { Standing }
-import ./ranges
+import ./ranges { Range }
 
 pub type Goal =
   // The verdict is known and, unless it's a loss, the suggested move's lowest margin secures it.
@@ -18,6 +18,9 @@ pub type Goal =
 
 // Asks whether the margin of the move at an index, which leads to `child`, is above a bar.
 pub data Question { at: Size, child: Child, bar: Bar }
+
+// Bars near the margins, for the player to move. They're guessed when they're first needed.
+pub data FirstBars { of_position: Bar? = none, of_moves: List<Bar>? = none }
 
 pub fn is_met(goal: Goal, standing: Standing) -> Bool {
   hint = standing.suggested() else return true
@@ -33,21 +36,20 @@ pub fn is_met(goal: Goal, standing: Standing) -> Bool {
   }
 }
 
-// Returns what to ask next, which is nothing only if the goal is met. Any answer narrows a range.
-pub fn questions(goal: Goal, standing: Standing, board: Cells) -> List<Question> {
+// Returns what to ask next, which is nothing if the goal is met or still needs its first bars. Any
+// answer narrows a range.
+pub fn questions(goal: Goal, standing: Standing, first: FirstBars, board: Cells) -> List<Question> {
   if is_met(goal, standing) { return [] }
-  match goal {
-    :who_wins => about_best_move(standing, board, next_bar(standing, board).clamp(-1, 0))
-    :margin => about_best_move(standing, board, next_bar(standing, board))
-    :every_move => about_each_move(standing, board)
+  if goal == :every_move {
+    return about_each_move(standing, first.of_moves else return [])
   }
+
+  bar = next_bar(first.of_position else return [], standing.range)
+  about_best_move(standing, board, if goal == :who_wins { bar.clamp(-1, 0) } else { bar })
 }
 
-// The bar starts at the guess, and follows the end of the range that passes it.
-fn next_bar(standing: Standing, board: Cells) -> Bar {
-  guess = standing.choices.map(choice => choice.guess).max() else panic("the game isn't over")
-  bar_near(guess, board).clamp(standing.range.lowest, standing.range.highest - 1)
-}
+// A bar stays where it started until an end of the range passes it, and then follows that end.
+fn next_bar(first: Bar, range: Range) -> Bar { first.clamp(range.lowest, range.highest - 1) }
 
 // Asks about the moves that may pass the bar, in the order that a probe of the position would. One
 // that passed the last bar goes first.
@@ -66,11 +68,11 @@ fn about_best_move(standing: Standing, board: Cells, bar: Bar) -> List<Question>
   })
 }
 
-fn about_each_move(standing: Standing, board: Cells) -> List<Question> {
+fn about_each_move(standing: Standing, first_bars: [Bar]) -> List<Question> {
   var asked = List<Question>()
   for at, choice in standing.choices {
     if choice.range.is_exact() { continue }
-    bar = bar_near(choice.guess, board).clamp(choice.range.lowest, choice.range.highest - 1)
+    bar = next_bar(first_bars[at], choice.range)
     asked.push(Question { at, child: choice.child(), bar })
   }
 

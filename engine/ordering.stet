@@ -121,11 +121,9 @@ pub simd fn first_bar(
 
   depth = ((empty.count_ones() - 8) / 2).clamp(1, deepest_look + 1)
   position = Child { own, enemy, moves: placements(own, enemy, empty) }
-  bar_near(ahead.estimate(shape, position, depth, -beyond, beyond, budget), shape.board)
-}
+  guess = ahead.estimate(shape, position, depth, -beyond, beyond, budget)
 
-// A game that fills the board has a margin of the board's parity, so the bar goes between two.
-pub fn bar_near(guess: Int, board: Cells) -> Bar {
-  parity = board.count_ones() % 2
+  // A game that fills the board has a margin of the board's parity, so the bar goes between two.
+  parity = shape.board.count_ones() % 2
   (2 * (guess - per_disc * parity).floor_div(2 * per_disc) + parity + 1).clamp(-64, 63)
 }

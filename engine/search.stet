@@ -171,7 +171,7 @@ pub fn Search.best_cell(edit self, position: Child, margin: Margin) -> Cell {
 }
 
 // Each worker guesses for its share of the positions.
-fn Search.first_bars(edit self, positions: [Child]) -> List<Bar> {
+pub fn Search.first_bars(edit self, positions: [Child]) -> List<Bar> {
   spec board = old @shape.board
   proved require @is_true(board)
   claim @is_true(board), result.size == positions.size
@@ -190,6 +190,15 @@ fn Search.first_bars(edit self, positions: [Child]) -> List<Bar> {
   })
 
   bars
+}
+
+// Sharpens the estimates of a position's children, as a probe of it at this bar would.
+pub fn Search.weigh(edit self, edit children: [Child], parent: Child, bar: Bar) {
+  spec board = old @shape.board
+  proved require @is_true(board)
+  claim @is_true(board)
+
+  ordering.weigh(edit children, edit @workers[0].ahead, @shape, parent, bar)
 }
 
 fn Search.run_round(edit self, edit probes: [Probe], bars: [Bar]) {

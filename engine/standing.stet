@@ -61,6 +61,9 @@ pub fn Standing.narrow(edit self, at: Size, found: Range) {
   @deduce()
 }
 
+// Replaces the guess at a move's margin.
+pub fn Standing.reguess(edit self, at: Size, guess: Int) { @choices[at].guess = guess }
+
 // A position's margin is that of its best move.
 fn Standing.deduce(edit self) {
   lowest = @choices.map(choice => choice.range.lowest).max() else return
