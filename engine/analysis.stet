@@ -3,7 +3,7 @@
 // It thinks in steps, and a budget only decides how many it takes. So slices change nothing.
 import ./goals { FirstBars, Goal, Question }
 import ./margins { opposite }
-import ./position { Position }
+import ./position { IllegalMove, Move, Position }
 import ./probes { Probe }
 import ./ranges
 import ./reach { Reach }
@@ -45,6 +45,13 @@ pub fn Analysis.think(edit self, goal: Goal, budget: Int) -> Outcome {
   }
 
   :goal_met
+}
+
+// Follows a move of the game, and keeps what's known of where it leads. It searches nothing. An
+// illegal move changes nothing.
+pub fn Analysis.play(edit self, move: Move) fails IllegalMove {
+  @standing = @standing.after(move)
+  (@first_bars, @inquiries) = (FirstBars {}, [])
 }
 
 // No step takes a worker more than 50,000 positions. It guesses just as `solve` and `score_moves`

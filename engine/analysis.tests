@@ -1,8 +1,8 @@
 import ../tests/plain { cramped, scattered }
-import ../tests/reports { expect_in_order, expect_no_wider, expect_true, meets }
+import ../tests/reports { expect_in_order, expect_no_wider, expect_true, is_within, meets }
 import ../tests/samples { position_of }
 import ./drawing
-import ./position { Move, Side }
+import ./position { Side }
 import ./ranges { Range }
 
 fn parsed(rows: Str, turn: Side = :black) -> Position {
@@ -126,4 +126,102 @@ test "going back and forth between goals loses no work, even with no memory" {
   while Goal.all.map(goal => mixed.think_checked(goal, 1)).has(:budget_spent) {
     expect mixed.report().positions_searched <= 2 * apart
   }
+}
+
+test "an illegal move changes nothing, and a legal one keeps its range" {
+  var analysis = Analysis.new(parsed(small_ending))
+  _ = analysis.think(:who_wins, 1_000_000)
+  _ = analysis.think(:every_move, 1_000_000)
+  before = analysis.report()
+  expect analysis.play(:pass) fails :must_place
+  expect analysis.play(disc_on("c1")) fails :flips_nothing
+  expect analysis.report() == before
+
+  analysis.play(disc_on("e2"))
+  report = analysis.report()
+  expect report.position.turn == :white and report.range == exactly(7) and report.verdict == :win
+  expect report.positions_searched == before.positions_searched
+  expect analysis.think(:who_wins, 1_000_000) == :goal_met
+  expect analysis.report().suggestion == disc_on("e1")
+}
+
+test "a move that's played at once leads to a draw" {
+  var analysis = Analysis.new(parsed(small_ending))
+  analysis.play(disc_on("c2"))
+  expect analysis.think(:who_wins, 1_000_000) == :goal_met
+  report = analysis.report()
+  expect report.verdict == :draw and report.range == exactly(0)
+  expect report.suggestion == disc_on("c1")
+}
+
+test "a pass is suggested and played, and a finished game meets any goal" {
+  var analysis = Analysis.new(parsed("XO..", :white))
+  expect analysis.report().moves.map(entry => entry.move) == [:pass]
+  expect analysis.report().suggestion == :pass
+
+  analysis.play(:pass)
+  analysis.play(disc_on("c1"))
+  report = analysis.report()
+  expect report.position.is_over() and report.position.turn == :white
+  expect report.range == exactly(-3) and report.verdict == :loss
+  expect report.moves.is_empty() and report.suggestion is none
+  expect analysis.think(each(Goal.all), each(0, 1000)) == :goal_met
+  expect analysis.play(:pass) fails :game_over
+  expect analysis.report() == report and report.positions_searched == 0
+}
+
+// Plays one of the listed moves, if there are any, and checks what's kept.
+fn Analysis.play_checked(edit self, number: Int) {
+  before = @report()
+  if before.moves.is_empty() { return }
+  entry = before.moves[number % before.moves.size]
+  @play(entry.move)
+  after = @report()
+  expect_in_order(after)
+  expect after.position == before.position.after(entry.move)
+  expect after.positions_searched == before.positions_searched
+  expect is_within(after.range, entry.range.opposite())
+}
+
+type Action = think(Goal, u8) | finish(Goal) | play(u8)
+
+test "reports stay true through a game" (
+  seed: u64,
+  empties: u8,
+  options: Options,
+  actions: [Action; 12],
+) {
+  var analysis = Analysis.new(position_of(scattered(seed, 9 - empties % 5), :black), options)
+  for action in actions {
+    match action {
+      :think(goal, budget) => _ = analysis.think_checked(goal, budget)
+      :finish(goal) => expect analysis.think_checked(goal, Int.max_value()) == :goal_met
+      :play(number) => analysis.play_checked(number)
+    }
+
+    expect_true(analysis.report())
+  }
+}
+
+// Games seldom get there, so this gives the position its margin and each worse move one bound.
+test "ranges only narrow while it's not known which move reaches the lowest" {
+  var clashes = 0
+  for seed in 0..300 {
+    start = position_of(scattered(u64(seed), 5 + seed % 7), :black)
+    (margin, scored) = (solver.solve(start).margin, solver.score_moves(start))
+    var analysis = Analysis.new(start)
+    analysis.standing = Standing.new(start, exactly(margin))
+    for entry in scored.filter(entry => entry.margin < margin).first_items(2) {
+      at = start.moves().find(entry.move) else panic("it's a legal move")
+      bar = entry.margin - (seed + at) % 2
+      analysis.standing.narrow(at, ranges.of_bound(entry.margin, bar))
+    }
+
+    while analysis.think_checked(Goal.all[seed % 3], 1) == :budget_spent {
+      known = analysis.standing.choices.map(choice => choice.range)
+      clashes += Int(analysis.report().moves.any(entry => not known.has(entry.range)))
+    }
+  }
+
+  expect clashes > 0
 }

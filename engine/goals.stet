@@ -5,7 +5,7 @@ import ./children { Child }
 import ./grid { Cells }
 import ./margins { Bar }
 import ./ordering
-import ./standing { Standing }
+import ./standing { Choice, Standing }
 import ./ranges { Range }
 
 pub type Goal =
@@ -48,15 +48,18 @@ pub fn questions(goal: Goal, standing: Standing, first: FirstBars, board: Cells)
   about_best_move(standing, board, if goal == :who_wins { bar.clamp(-1, 0) } else { bar })
 }
 
-// A bar stays where it started until an end of the range passes it, and then follows that end.
-fn next_bar(first: Bar, range: Range) -> Bar { first.clamp(range.lowest, range.highest - 1) }
+// A bar stays where it started until an end of the range passes it, and then follows that end. For
+// an exact range it's just below, where the move that reaches it passes.
+fn next_bar(first: Bar, range: Range) -> Bar { min(max(first, range.lowest), range.highest - 1) }
 
 // Asks about the moves that may pass the bar, in the order that a probe of the position would. One
 // that passed the last bar goes first.
 fn about_best_move(standing: Standing, board: Cells, bar: Bar) -> List<Question> {
   var asked = List<Question>()
   for at, choice in standing.choices {
-    if choice.range.highest > bar { asked.push(Question { at, child: choice.child(), bar }) }
+    if choice.range.highest > bar and may_ask(standing, choice) {
+      asked.push(Question { at, child: choice.child(), bar })
+    }
   }
 
   empty = standing.position.empty() & board
@@ -71,10 +74,16 @@ fn about_best_move(standing: Standing, board: Cells, bar: Bar) -> List<Question>
 fn about_each_move(standing: Standing, first_bars: [Bar]) -> List<Question> {
   var asked = List<Question>()
   for at, choice in standing.choices {
-    if choice.range.is_exact() { continue }
+    if choice.range.is_exact() or not may_ask(standing, choice) { continue }
     bar = next_bar(first_bars[at], choice.range)
     asked.push(Question { at, child: choice.child(), bar })
   }
 
   asked
+}
+
+// A move that isn't best waits for a witness. If it became the surest before then, the report would
+// have to widen its range: see `Standing.shown_range`.
+fn may_ask(standing: Standing, choice: Choice) -> Bool {
+  standing.may_be_best(choice) or standing.has_witness()
 }

@@ -9,6 +9,8 @@ pub data Range { lowest: Margin, highest: Margin }
 
 pub type Verdict = win | loss | draw | unknown
 
+pub const unknown = Range { lowest: -64, highest: 64 }
+
 pub fn Range.has(self, margin: Int) -> Bool { @lowest <= margin <= @highest }
 
 pub fn Range.is_exact(self) -> Bool { @lowest == @highest }
@@ -23,11 +25,7 @@ pub fn Range.within(self, other: Range) -> Range {
 
 // Returns what a probe's answer shows: see margins.stet.
 pub fn of_bound(bound: Margin, bar: Bar) -> Range {
-  if bound > bar {
-    Range { lowest: bound, highest: 64 }
-  } else {
-    Range { lowest: -64, highest: bound }
-  }
+  if bound > bar { Range { ..unknown, lowest: bound } } else { Range { ..unknown, highest: bound } }
 }
 
 pub fn verdict(range: Range) -> Verdict {

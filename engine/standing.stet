@@ -2,7 +2,7 @@
 import ./children { Child, judge }
 import ./network { per_disc }
 import ./permanent { Shape }
-import ./position { Move, Position }
+import ./position { IllegalMove, Move, Position }
 import ./ranges { Range, Verdict, at_sight }
 import ./solver { played, seen }
 
@@ -38,7 +38,9 @@ pub type Standing {
   pub readonly choices: List<Choice>,
 }
 
-pub fn Standing.new(position: Position) -> Standing {
+// `known` is what's already known of the position's margin.
+pub fn Standing.new(position: Position, known: Range = ranges.unknown) -> Standing {
+  range = at_sight(position).within(known)
   moves = position.moves()
   nexts = moves.map(move => played(position, move))
   var judged = nexts.map(next => seen(next))
@@ -46,13 +48,23 @@ pub fn Standing.new(position: Position) -> Standing {
   choices = List.filled_by(moves.size, at => Choice {
     move: moves[at],
     next: nexts[at],
-    range: at_sight(nexts[at]).opposite(),
+    range: at_sight(nexts[at])
+      .opposite()
+      .within(Range { ..ranges.unknown, highest: range.highest }),
     guess: -Int(judged[at].estimate),
   })
 
-  var standing = Standing { position, range: at_sight(position), choices }
+  var standing = Standing { position, range, choices }
   standing.deduce()
   standing
+}
+
+// Returns the standing after a move, which starts from that move's range.
+pub fn Standing.after(self, move: Move) -> Standing fails IllegalMove {
+  next = @position.after(move)
+  choice =
+    @choices.first_where(choice => choice.move == move) else panic("each legal move is a choice")
+  Standing.new(next, choice.range.opposite())
 }
 
 // Adds to what's known of a move.
@@ -69,6 +81,19 @@ fn Standing.deduce(edit self) {
   lowest = @choices.map(choice => choice.range.lowest).max() else return
   highest = @choices.map(choice => choice.range.highest).max() else return
   @range = @range.within(Range { lowest, highest })
+
+  // If only one move can reach the position's lowest, it does.
+  at = @choices.find_where(choice => @may_be_best(choice)) else panic("some move is best")
+  if not @choices[at + 1..].any(choice => @may_be_best(choice)) {
+    @choices[at].range = @choices[at].range.within(@range)
+  }
+}
+
+pub fn Standing.may_be_best(self, choice: Choice) -> Bool { choice.range.highest >= @range.lowest }
+
+// Whether a move is known to reach the position's lowest. Just after a move, none may be.
+pub fn Standing.has_witness(self) -> Bool {
+  @choices.any(choice => choice.range.lowest == @range.lowest)
 }
 
 // Returns where it leads, as the search sees that.
@@ -86,12 +111,20 @@ pub fn Standing.suggested(self) -> Choice? {
 
   // A move that's known to lose is a last resort, however good it looks.
   @choices
-    .filter(choice => choice.range.highest >= @range.lowest)
+    .filter(choice => @may_be_best(choice))
     .max_by(choice => (choice.range.highest >= 0, choice.likeliest(), choice.range.lowest))
 }
 
+// The surest move has to be suggested if it can't lose, but so does one that may be best. Without a
+// witness those can differ, so the report holds back that the surest falls short.
+fn Standing.shown_range(self, choice: Choice) -> Range {
+  is_surest = @choices.all(other => other.range.lowest <= choice.range.lowest)
+  if not is_surest or choice.range.lowest < 0 { return choice.range }
+  Range { ..choice.range, highest: max(choice.range.highest, @range.lowest) }
+}
+
 pub fn Standing.report(self, positions_searched: Int) -> Report {
-  moves = @choices.map(choice => RangedMove { move: choice.move, range: choice.range })
+  moves = @choices.map(choice => RangedMove { move: choice.move, range: @shown_range(choice) })
   Report {
     position: @position,
     range: @range,
