@@ -5,7 +5,7 @@ import ./goals { FirstBars, Goal, Question }
 import ./margins { opposite }
 import ./position { IllegalMove, Move, Position }
 import ./probes { Probe }
-import ./ranges
+import ./ranges { Range }
 import ./reach { Reach }
 import ./search { Options, Search }
 import ./solver { seen }
@@ -52,6 +52,14 @@ pub fn Analysis.think(edit self, goal: Goal, budget: Int) -> Outcome {
 pub fn Analysis.play(edit self, move: Move) fails IllegalMove {
   @standing = @standing.after(move)
   (@first_bars, @inquiries) = (FirstBars {}, [])
+  for at in 0..@standing.choices.size {
+    (lowest, highest) = @search.recall(@standing.choices[at].child())
+    @standing.narrow(at, Range { lowest, highest }.opposite())
+  }
+
+  Position { board, black, white, .. } = @standing.position
+  @reach = Reach.new(board, black, white)
+  @search.follow(@reach.cells(), black | white)
 }
 
 // No step takes a worker more than 50,000 positions. It guesses just as `solve` and `score_moves`

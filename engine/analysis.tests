@@ -225,3 +225,26 @@ test "ranges only narrow while it's not known which move reaches the lowest" {
 
   expect clashes > 0
 }
+
+// Returns how many more positions it takes to meet the goal.
+fn Analysis.cost_of(edit self, goal: Goal) -> Int {
+  before = @report().positions_searched
+  expect @think_checked(goal, Int.max_value()) == :goal_met
+  @report().positions_searched - before
+}
+
+test "the best reply to a move is remembered once that move is played" {
+  var analysis = Analysis.new(position_of(scattered(0, 14), :black))
+  _ = analysis.cost_of(:every_move)
+  analysis.play_checked(each(0..3))
+  expect analysis.cost_of(:margin) == 0
+}
+
+test "a room that a move has shut doesn't slow the thinking after it" {
+  start = parsed(".X....../O#....../X#######/..OOOX.O/XXOOOOX./.XXOXXXO/O.OXOO.X/.OXXXOO.")
+  var carried = Analysis.new(start), fresh = Analysis.new(start.after(disc_on("a1")))
+  _ = carried.think(:every_move, each(0, 50_000))
+  carried.play(disc_on("a1"))
+  expect carried.cost_of(:every_move) <= fresh.cost_of(:every_move)
+  expect carried.report().moves == fresh.report().moves
+}

@@ -106,6 +106,27 @@ pub fn Memo.grow(edit self) {
   }
 }
 
+// Forgets each position in which one of these cells is empty. A game that has filled them can't go
+// back there, and those are the positions that `learn` would keep the longest.
+pub fn Memo.forget_before(edit self, filled: Cells) {
+  claim every board: Cells { not (old self).is_true(board) or @is_true(board) }
+
+  for edit bucket in @buckets {
+    for at in 0..3 {
+      if filled & ~(bucket.own[at] | bucket.enemy[at]) != 0 {
+        (bucket.own[at], bucket.enemy[at], bucket.known[at]) = (0, 0, Known {})
+      }
+    }
+  }
+}
+
+// Forgets everything, and keeps its table.
+pub fn Memo.clear(edit self) {
+  claim every board: Cells { @is_true(board) }
+
+  @buckets.fill(Bucket {})
+}
+
 pub inline fn Memo.prefetch(self, own: Cells, enemy: Cells) { @buckets.prefetch(@slot(own, enemy)) }
 
 pub inline fn Memo.get(self, own: Cells, enemy: Cells) -> Known {

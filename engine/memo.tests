@@ -61,3 +61,13 @@ test "a memo starts small, and grows to use most of the buckets that it may" (mo
   for _ in 0..3 { memo.grow() }
   expect 0.87 * F64(most) < F64(memo.bucket_count()) and memo.bucket_count() <= most
 }
+
+test "a memo forgets the positions that a game has left behind, and no others" {
+  var memo = Memo.new(1)
+  memo.put(0b0001, 0b0100, Known { low: 1 })
+  memo.put(0b0010, 0b0101, Known { low: 2 })
+  memo.forget_before(0b0011)
+  expect memo.get(0b0001, 0b0100) == Known {} and memo.get(0b0010, 0b0101) == Known { low: 2 }
+  memo.clear()
+  expect memo.get(0b0010, 0b0101) == Known {}
+}

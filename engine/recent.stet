@@ -25,6 +25,12 @@ pub fn Recent.new(slot_count: Size) -> Recent {
   Recent { slots: List.filled(slot_count, Slot {}) }
 }
 
+pub fn Recent.clear(edit self) {
+  claim every board: Cells { @is_true(board) }
+
+  @slots.fill(Slot {})
+}
+
 // Returns the lowest and the highest that the position's margin can be.
 pub inline fn Recent.get(self, own: Cells, enemy: Cells) -> (Int, Int) {
   claim every board: Cells {

@@ -115,6 +115,38 @@ pub fn Search.positions(self) -> Int { @workers.sum(worker => worker.positions()
 // Returns how many positions were settled by permanent discs alone.
 pub fn Search.cutoffs(self) -> Int { @workers.sum(worker => worker.pruner.cutoffs) }
 
+// Returns the lowest and the highest that the memo allows a position's margin to be.
+pub fn Search.recall(self, position: Child) -> (Int, Int) {
+  spec board = @shape.board
+  claim if @is_true(board) { result.0 <= position.margin(board) <= result.1 }
+
+  known = @shared.get(position.own, position.enemy)
+  (Int(known.low), Int(known.high))
+}
+
+// Makes ready for a later position of the same game, in the memory that it already has. The board
+// is smaller if more cells are now out of reach.
+pub fn Search.follow(edit self, board: Cells, filled: Cells) {
+  proved require @is_true(@shape.board)
+  claim @is_true(board)
+
+  if board == @shape.board {
+    @shared.forget_before(filled)
+  } else {
+    @shape = Shape.new(board)
+    @shared.clear()
+    for edit worker in @workers {
+      worker.pruner.shape = @shape
+      worker.pruner.recent.clear()
+    }
+  }
+
+  if (board & ~filled).count_ones() < threaded_cells {
+    @workers[0].pruner.positions += @workers[1..].sum(worker => worker.positions())
+    @workers.truncate(1)
+  }
+}
+
 // Returns the margin of perfect play from each position, by moving its bar until two bounds meet.
 pub fn Search.margins(edit self, positions: [Child]) -> List<Int> {
   spec board = old @shape.board

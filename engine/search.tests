@@ -141,3 +141,15 @@ test "a search that passed its limit between rounds begins no other" (seed: u64,
   expect search.probe(child_of(game), 0) fails TooManyPositions { .. }
   expect search.positions() == 1_000_000_000
 }
+
+test "a search that follows a game below 12 empty cells keeps its count, and one worker" {
+  game = scattered(0, 13)
+  var search = hurried(game, 4, 100, 1 << 20)
+  _ = search.margins([child_of(game)])
+  (board, positions) = (search.shape.board, search.positions())
+  for (filled, worker_count) in [(1, 4), (2, 1)] {
+    empty = plain.mask(grid.list(game.cells_with(:empty))[filled..])
+    search.follow(board, board & ~empty)
+    expect search.workers.size == worker_count and search.positions() == positions
+  }
+}
