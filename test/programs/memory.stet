@@ -1,7 +1,7 @@
 // memory count | NUMBER
 //
 // Says how many cases there are, or runs one and checks the most memory that its search held.
-import discs { Options, Position }
+import discs { Analysis, Goal, Options, Position }
 import io
 import random
 import unix { Process }
@@ -18,26 +18,31 @@ const position_bytes = 5
 // NOTES.md allows each worker this many positions past the limit.
 const most_past_limit = 50_000
 
-data Case { position: Position, is_scored: Bool, options: Options }
+// An analysis has `max_positions` as its budget, in one think or shared out over the rest of a
+// game.
+type Call = solve | score_moves | think | follow
+
+data Case { position: Position, call: Call, options: Options }
 
 fn cases() -> List<Case> {
   var all = List<Case>()
-  for (memory_bytes, max_positions) in [(4 << 30, 500_000), (1 << 40, 1000)] {
+  for (memory_bytes, max_positions) in [(4 << 30, 500_000), (1 << 40, 500_000), (1 << 40, 1000)] {
     options = Options { memory_bytes, max_positions }
-    for is_scored in [false, true] { all.push(Case { position: opening(), is_scored, options }) }
+    for call in Call.all { all.push(Case { position: opening(), call, options }) }
   }
 
   // These search for long enough to take all that they may.
   for (memory_bytes, max_positions) in [(8 * mebibyte, 100_000_000), (64 * mebibyte, 20_000_000)] {
     options = Options { memory_bytes, max_positions }
-    all.push(Case { position: opening(), is_scored: false, options })
+    for call in [Call.solve, Call.follow] { all.push(Case { position: opening(), call, options }) }
   }
 
   var rng = random.new(1)
-  for _ in 0..100 {
+  for number in 0..140 {
+    calls = if number < 100 { [Call.score_moves, Call.solve] } else { [Call.think, Call.follow] }
     all.push(Case {
       position: random_position(edit rng, 16 + rng.below(44)),
-      is_scored: rng.below(2) == 0,
+      call: calls[rng.below(2)],
       options: Options {
         memory_bytes: rng.below(1 << (18 + rng.below(24))),
         max_positions: rng.below(1 << (14 + rng.below(11))),
@@ -49,9 +54,10 @@ fn cases() -> List<Case> {
   all
 }
 
+fn limit_of(options: Options) -> Int { options.max_positions else panic("every case has a limit") }
+
 fn most_bytes(options: Options) -> Int {
-  limit = options.max_positions else panic("every case has a limit")
-  positions = limit + options.workers * most_past_limit
+  positions = limit_of(options) + options.workers * most_past_limit
   needed = mebibyte + position_bytes * positions
   most = min(options.memory_bytes, needed) + options.workers * worker_bytes
   if options.workers <= 4 and positions <= 1_000_000 { min(most, 16 * mebibyte) } else { most }
@@ -67,7 +73,9 @@ fn main() -> u8 {
 
   case = all[number]
   before = peak_bytes()
-  if not gives_up(case) and case.position == opening() {
+  if case.call == :follow {
+    follow(case)
+  } else if not gives_up(case) and case.position == opening() {
     return io.report(1, "case {number} should have given up at its limit")
   }
 
@@ -78,9 +86,25 @@ fn main() -> u8 {
   io.report(1, "case {number} held {held} bytes, and should hold less than {most}")
 }
 
+fn follow(case: Case) {
+  limit = limit_of(case.options)
+  var analysis = Analysis.new(case.position, case.options)
+  while analysis.report().suggestion is some(move) {
+    analysis.play(move)
+    for goal in Goal.all {
+      _ = analysis.think(goal, min(1 + limit / 100, limit - analysis.report().positions_searched))
+    }
+  }
+}
+
 fn gives_up(case: Case) -> Bool {
+  if case.call == :think {
+    var analysis = Analysis.new(case.position, case.options)
+    return analysis.think(:margin, limit_of(case.options)) == :budget_spent
+  }
+
   {
-    if case.is_scored {
+    if case.call == :score_moves {
       _ = discs.score_moves(case.position, case.options)
     } else {
       _ = discs.solve(case.position, case.options)
