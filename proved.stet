@@ -2,7 +2,6 @@
 // proofs.
 import ./engine/flips
 import ./engine/grid { Cell, has }
-import ./engine/perfect
 import ./engine/position { Move, Position, try_move }
 import ./engine/rules { can_place, is_in_sight, is_trapped, traps_any }
 
@@ -129,23 +128,9 @@ pub proof fn no_move_beats_perfect_play(position: Position, move: Move) {
 
 pub proof fn some_move_is_perfect(position: Position) {
   claim if not position.is_over() {
-    try_move(position, best_move(position)) is some(next)
+    try_move(position, position.best_move()) is some(next)
       and -next.perfect_margin() == position.perfect_margin()
   }
 
-  (own, enemy) = (position.discs(position.turn), position.discs(position.turn.other()))
-  position.placements_are_the_moves(position.turn)
-  perfect.best_is_the_highest(position.board, own, enemy, 64)
-  perfect.place_or_pass(position.board, own, enemy)
-  prove position.is_over()
-    or position.margin_after(best_move(position)) == position.perfect_margin()
-  position.margin_of_a_move(best_move(position))
-}
-
-spec fn best_move(position: Position) -> Move {
-  (own, enemy) = (position.discs(position.turn), position.discs(position.turn.other()))
-  best = range_list(0, 64).find_where(
-    cell => perfect.placing(position.board, own, enemy, cell) == position.perfect_margin()
-  )
-  if best is some(cell) { :place(cell) } else { :pass }
+  position.best_move_is_perfect()
 }

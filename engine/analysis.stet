@@ -2,8 +2,9 @@
 //
 // It thinks in steps, and a budget only decides how many it takes. So slices change nothing.
 import ./goals { FirstBars, Goal, Question }
+import ./grid { Cells }
 import ./margins { opposite }
-import ./position { IllegalMove, Move, Position }
+import ./position { IllegalMove, Move, Position, try_move }
 import ./probes { Probe }
 import ./ranges { Range }
 import ./reach { Reach }
@@ -17,6 +18,14 @@ pub type Outcome = goal_met | budget_spent
 // The unfinished work on a question.
 type Inquiry { question: Question, probe: Probe }
 
+spec fn is_probe_for(probe: Probe, question: Question, board: Cells) -> Bool {
+  probe.position == question.child and probe.is_true(board, -1 - question.bar)
+}
+
+spec fn are_under_way(inquiries: [Inquiry], board: Cells) -> Bool {
+  every inquiry in inquiries { is_probe_for(inquiry.probe, inquiry.question, board) }
+}
+
 pub type Analysis {
   standing: Standing,
   reach: Reach,
@@ -24,20 +33,33 @@ pub type Analysis {
   first_bars: FirstBars = FirstBars {},
   inquiries: List<Inquiry> = [],
 }
+  claim solver.is_in(@standing.position, @reach), @search.is_true(@reach.cells())
+  claim are_under_way(@inquiries, @reach.cells())
+
+// The position that it's thinking about.
+pub spec fn Analysis.position(self) -> Position { @standing.position }
 
 // It searches nothing yet. `max_positions` plays no part, since each think has its own budget.
 pub fn Analysis.new(start: Position, options: Options = Options {}) -> Analysis {
+  claim result.position() == start
+
   reach = Reach.new(start.board, start.black, start.white)
   search = solver.search_for(start, reach, Options { ..options, max_positions: none })
   Analysis { standing: Standing.new(start), reach, search }
 }
 
 // Says what's known so far. It searches nothing.
-pub fn Analysis.report(self) -> Report { @standing.report(@search.positions()) }
+pub fn Analysis.report(self) -> Report {
+  claim result.position == @position(), result.is_true()
+
+  @standing.report(@search.positions())
+}
 
 // Searches until the goal is met, or it has looked at `budget` more positions. Each worker may go
 // up to 50,000 past that.
 pub fn Analysis.think(edit self, goal: Goal, budget: Int) -> Outcome {
+  claim @position() == (old self).position()
+
   before = @search.positions()
   while not goals.is_met(goal, @standing) {
     if @search.positions() - before >= budget { return :budget_spent }
@@ -50,10 +72,20 @@ pub fn Analysis.think(edit self, goal: Goal, budget: Int) -> Outcome {
 // Follows a move of the game, and keeps what's known of where it leads. It searches nothing. An
 // illegal move changes nothing.
 pub fn Analysis.play(edit self, move: Move) fails IllegalMove {
+  claim fails == (try_move((old self).position(), move) is none)
+  claim if fails {
+    identical(self, old self)
+  } else {
+    try_move((old self).position(), move) == @position()
+  }
+
+  proof solver.stays_in(@standing.position, move, @reach)
   @standing = @standing.after(move)
   (@first_bars, @inquiries) = (FirstBars {}, [])
   for at in 0..@standing.choices.size {
-    (lowest, highest) = @search.recall(@standing.choices[at].child())
+    child = @standing.choices[at].child()
+    proof @standing.child_has_the_margin(at, child, @reach)
+    (lowest, highest) = @search.recall(child)
     @standing.narrow(at, Range { lowest, highest }.opposite())
   }
 
@@ -65,6 +97,8 @@ pub fn Analysis.play(edit self, move: Move) fails IllegalMove {
 // No step takes a worker more than 50,000 positions. It guesses just as `solve` and `score_moves`
 // do, so that it costs about the same.
 fn Analysis.step(edit self, goal: Goal) {
+  claim @position() == (old self).position()
+
   if @first_bars.of_position is none { return @guess_at_position() }
   if goal == :every_move and @first_bars.of_moves is none { return @guess_at_moves() }
   @ask(goal)
@@ -72,6 +106,8 @@ fn Analysis.step(edit self, goal: Goal) {
 
 // This also sharpens the guesses that order the moves and give a hint.
 fn Analysis.guess_at_position(edit self) {
+  claim @position() == (old self).position()
+
   parent = seen(@standing.position)
   bar = @search.first_bars([parent])[0]
   @first_bars.of_position = bar
@@ -88,16 +124,34 @@ fn Analysis.guess_at_moves(edit self) {
 
 // Gives the goal's questions one round of the search.
 fn Analysis.ask(edit self, goal: Goal) {
+  claim @position() == (old self).position()
+
+  spec board = @reach.cells()
   asked = @questions(goal)
+  prove every question in asked { question.fits(@standing, board) } by {
+    @standing.child_has_the_margin(question.at, question.child, @reach)
+  }
+
   var probes = List<Probe>()
-  for question in asked { probes.push(@resume(question)) }
+  for done, question in asked {
+    invariant probes.size == done,
+      every at, probe in probes { is_probe_for(probe, asked[at], board) }
+    invariant are_under_way(@inquiries, board)
+
+    probes.push(resume(edit @inquiries, question))
+  }
 
   bars = asked.map(question => opposite(question.bar))
   @search.advance(edit probes, bars, if goal == :every_move { :each } else { :in_turn })
+  prove every at, probe in probes { is_probe_for(probe, asked[at], board) }
   is_answered = probes.any(probe => probe.bound is not none)
   for at, probe in take probes {
+    invariant @standing.is_narrowed_from(old @standing), are_under_way(@inquiries, board)
+
     question = asked[at]
+    prove question.fits(@standing, board), is_probe_for(probe, question, board)
     if probe.bound is some(bound) {
+      proof unfold probe.is_true(board, -1 - question.bar)
       @standing.narrow(question.at, ranges.of_bound(-bound, question.bar))
     } else {
       @inquiries.push(Inquiry { question, probe })
@@ -116,9 +170,15 @@ fn Analysis.questions(self, goal: Goal) -> List<Question> {
 }
 
 // Takes out the work that's been done on a question, if there is any.
-fn Analysis.resume(edit self, question: Question) -> Probe {
-  at = @inquiries.find_where(inquiry => inquiry.question == question)
+fn resume(edit inquiries: List<Inquiry>, question: Question) -> Probe {
+  claim every board: Cells {
+    if are_under_way(old inquiries, board) and question.child.is_on(board) {
+      are_under_way(inquiries, board) and is_probe_for(result, question, board)
+    }
+  }
+
+  at = inquiries.find_where(inquiry => inquiry.question == question)
     else return Probe { position: question.child }
 
-  @inquiries.swap_remove(at).probe
+  inquiries.swap_remove(at).probe
 }

@@ -19,6 +19,20 @@ pub type Goal =
 // Asks whether the margin of the move at an index, which leads to `child`, is above a bar.
 pub data Question { at: Size, child: Child, bar: Bar }
 
+// Each has the child of its move.
+pub spec fn are_about(asked: [Question], standing: Standing) -> Bool {
+  every question in asked {
+    question.at < standing.choices.size and standing.choices[question.at].leads_to(question.child)
+  }
+}
+
+// Its child has the margin of its move.
+pub spec fn Question.fits(self, standing: Standing, board: Cells) -> Bool {
+  @at < standing.choices.size
+    and @child.is_on(board)
+    and -@child.margin(board) == standing.choices[@at].margin()
+}
+
 // Bars near the margins, for the player to move. They're guessed when they're first needed.
 pub data FirstBars { of_position: Bar? = none, of_moves: List<Bar>? = none }
 
@@ -39,6 +53,8 @@ pub fn is_met(goal: Goal, standing: Standing) -> Bool {
 // Returns what to ask next, which is nothing if the goal is met or still needs its first bars. Any
 // answer narrows a range.
 pub fn questions(goal: Goal, standing: Standing, first: FirstBars, board: Cells) -> List<Question> {
+  claim are_about(result, standing)
+
   if is_met(goal, standing) { return [] }
   if goal == :every_move {
     return about_each_move(standing, first.of_moves else return [])
@@ -55,6 +71,8 @@ fn next_bar(first: Bar, range: Range) -> Bar { min(max(first, range.lowest), ran
 // Asks about the moves that may pass the bar, in the order that a probe of the position would. One
 // that passed the last bar goes first.
 fn about_best_move(standing: Standing, board: Cells, bar: Bar) -> List<Question> {
+  claim are_about(result, standing)
+
   var asked = List<Question>()
   for at, choice in standing.choices {
     if choice.range.highest > bar and may_ask(standing, choice) {
@@ -72,6 +90,8 @@ fn about_best_move(standing: Standing, board: Cells, bar: Bar) -> List<Question>
 }
 
 fn about_each_move(standing: Standing, first_bars: [Bar]) -> List<Question> {
+  claim are_about(result, standing)
+
   var asked = List<Question>()
   for at, choice in standing.choices {
     if choice.range.is_exact() or not may_ask(standing, choice) { continue }

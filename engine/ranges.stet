@@ -13,6 +13,10 @@ pub const unknown = Range { lowest: -64, highest: 64 }
 
 pub fn Range.has(self, margin: Int) -> Bool { @lowest <= margin <= @highest }
 
+pub spec fn Range.is_within(self, outer: Range) -> Bool {
+  outer.lowest <= @lowest and @highest <= outer.highest
+}
+
 pub fn Range.is_exact(self) -> Bool { @lowest == @highest }
 
 // Returns the range as the other side sees it.

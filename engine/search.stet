@@ -127,7 +127,8 @@ pub fn Search.recall(self, position: Child) -> (Int, Int) {
 // Makes ready for a later position of the same game, in the memory that it already has. The board
 // is smaller if more cells are now out of reach.
 pub fn Search.follow(edit self, board: Cells, filled: Cells) {
-  proved require @is_true(@shape.board)
+  spec before = old @shape.board
+  proved require @is_true(before)
   claim @is_true(board)
 
   if board == @shape.board {
@@ -135,9 +136,15 @@ pub fn Search.follow(edit self, board: Cells, filled: Cells) {
   } else {
     @shape = Shape.new(board)
     @shared.clear()
-    for edit worker in @workers {
+    for number, edit worker in @workers {
+      invariant @shape.board == board, @shared.is_true(board)
+      invariant every at, other in @workers {
+        other.jobs.is_empty() and (at >= number or other.is_true(board))
+      }
+
       worker.pruner.shape = @shape
       worker.pruner.recent.clear()
+      worker.learned.clear()
     }
   }
 
@@ -287,6 +294,10 @@ pub fn Search.advance(edit self, edit probes: [Probe], bars: [Bar], need: Need =
       bar: bar_below(bars[pick.root], pick.path.size),
       probe,
     })
+  }
+
+  prove every worker in @workers {
+    worker.is_true(board) and every job in worker.jobs { job.probe.is_true(board, job.bar) }
   }
 
   shared = @shared

@@ -149,15 +149,21 @@ fn best_move(edit search: Search, position: Position, reach: Reach, margin: Int)
 pub fn played(position: Position, move: Move) -> Position {
   claim try_move(position, move) == result, result.turn != position.turn
   claim every reach: Reach { not is_in(position, reach) or is_in(result, reach) } by {
-    if is_in(position, reach) and move is :place(cell) {
-      reach.covers_a_placement(
-        position.board,
-        position.discs(position.turn),
-        position.discs(position.turn.other()),
-        cell,
-      )
-    }
+    stays_in(position, move, reach)
   }
 
   position.after(move) catch _ { panic("the solver only makes legal moves") }
+}
+
+pub proof fn stays_in(position: Position, move: Move, reach: Reach) {
+  claim if is_in(position, reach) and try_move(position, move) is some(next) { is_in(next, reach) }
+
+  if is_in(position, reach) and try_move(position, move) is not none and move is :place(cell) {
+    reach.covers_a_placement(
+      position.board,
+      position.discs(position.turn),
+      position.discs(position.turn.other()),
+      cell,
+    )
+  }
 }

@@ -1,9 +1,12 @@
 // What's known so far of a position and its moves, and the report that says it.
+part proofs/standing
+
 import ./children { Child, judge }
 import ./network { per_disc }
 import ./permanent { Shape }
-import ./position { IllegalMove, Move, Position }
+import ./position { IllegalMove, Move, Position, try_move }
 import ./ranges { Range, Verdict, at_sight }
+import ./reach { Reach }
 import ./solver { played, seen }
 
 // The range is that of the player who makes the move.
@@ -27,6 +30,18 @@ pub data Report {
   positions_searched: Int,
 }
 
+// It lists the legal moves, and every range in it contains the margin of perfect play.
+pub spec fn Report.is_true(self) -> Bool {
+  @range.lowest <= @position.perfect_margin() <= @range.highest
+    and is_permutation(moves_of(@moves), @position.moves())
+    and every entry in @moves {
+      try_move(@position, entry.move) is some(next)
+        and entry.range.lowest <= -next.perfect_margin() <= entry.range.highest
+    }
+}
+
+spec fn moves_of(entries: [RangedMove]) -> [Move] { entries.map(entry => entry.move) }
+
 // A legal move and where it leads. The guess at its margin is in sixteenths of a disc.
 pub data Choice { move: Move, next: Position, range: Range, guess: Int }
 
@@ -37,9 +52,14 @@ pub type Standing {
   // They're in the order of their cells.
   pub readonly choices: List<Choice>,
 }
+  claim @range.lowest <= @position.perfect_margin() <= @range.highest
+  claim are_the_moves(@choices, @position)
 
 // `known` is what's already known of the position's margin.
 pub fn Standing.new(position: Position, known: Range = ranges.unknown) -> Standing {
+  proved require known.lowest <= position.perfect_margin() <= known.highest
+  claim result.position == position, result.range.is_within(known)
+
   range = at_sight(position).within(known)
   moves = position.moves()
   nexts = moves.map(move => played(position, move))
@@ -54,6 +74,10 @@ pub fn Standing.new(position: Position, known: Range = ranges.unknown) -> Standi
     guess: -Int(judged[at].estimate),
   })
 
+  prove every choice in choices { choice.is_true(position) } by {
+    no_move_is_better(position, choice.move)
+  }
+
   var standing = Standing { position, range, choices }
   standing.deduce()
   standing
@@ -61,6 +85,9 @@ pub fn Standing.new(position: Position, known: Range = ranges.unknown) -> Standi
 
 // Returns the standing after a move, which starts from that move's range.
 pub fn Standing.after(self, move: Move) -> Standing fails IllegalMove {
+  claim fails == (try_move(@position, move) is none)
+  claim if succeeds { try_move(@position, move) == result.position }
+
   next = @position.after(move)
   choice =
     @choices.first_where(choice => choice.move == move) else panic("each legal move is a choice")
@@ -69,15 +96,25 @@ pub fn Standing.after(self, move: Move) -> Standing fails IllegalMove {
 
 // Adds to what's known of a move.
 pub fn Standing.narrow(edit self, at: Size, found: Range) {
+  proved require at < @choices.size, found.lowest <= @choices[at].margin() <= found.highest
+  claim @is_narrowed_from(old self)
+
   @choices[at].range = @choices[at].range.within(found)
   @deduce()
 }
 
 // Replaces the guess at a move's margin.
-pub fn Standing.reguess(edit self, at: Size, guess: Int) { @choices[at].guess = guess }
+pub fn Standing.reguess(edit self, at: Size, guess: Int) {
+  claim @is_narrowed_from(old self)
+
+  @choices[at].guess = guess
+}
 
 // A position's margin is that of its best move.
 fn Standing.deduce(edit self) {
+  claim @is_narrowed_from(old self)
+
+  proof @has_the_best_margin()
   lowest = @choices.map(choice => choice.range.lowest).max() else return
   highest = @choices.map(choice => choice.range.highest).max() else return
   @range = @range.within(Range { lowest, highest })
@@ -97,7 +134,11 @@ pub fn Standing.has_witness(self) -> Bool {
 }
 
 // Returns where it leads, as the search sees that.
-pub fn Choice.child(self) -> Child { Child { ..seen(@next), estimate: i32(-@guess) } }
+pub fn Choice.child(self) -> Child {
+  claim @leads_to(result)
+
+  Child { ..seen(@next), estimate: i32(-@guess) }
+}
 
 // Returns the guess at its margin, as far as its range allows.
 fn Choice.likeliest(self) -> Int {
@@ -124,11 +165,18 @@ fn Standing.shown_range(self, choice: Choice) -> Range {
 }
 
 pub fn Standing.report(self, positions_searched: Int) -> Report {
+  claim result.position == @position, result.range == @range, result.is_true()
+
   moves = @choices.map(choice => RangedMove { move: choice.move, range: @shown_range(choice) })
+  spec listed = moves
+  sorted = moves.sorted_by(entry => (-entry.range.lowest, -entry.range.highest))
+  prove moves_of(listed) == @position.moves()
+  proof permutation_map(sorted, listed, entry => entry.move)
+  prove is_permutation(moves_of(sorted), moves_of(listed))
   Report {
     position: @position,
     range: @range,
-    moves: moves.sorted_by(entry => (-entry.range.lowest, -entry.range.highest)),
+    moves: sorted,
     verdict: ranges.verdict(@range),
     suggestion: @suggested()?.move,
     positions_searched,

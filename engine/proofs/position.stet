@@ -85,6 +85,26 @@ pub proof fn Position.is_over_has_its_margin(self) {
   @placements_are_the_moves(:white)
 }
 
+pub spec fn Position.best_move(self) -> Move {
+  (own, enemy) = (@discs(@turn), @discs(@turn.other()))
+  best = range_list(0, 64)
+    .find_where(cell => perfect.placing(@board, own, enemy, cell) == @perfect_margin())
+  if best is some(cell) { :place(cell) } else { :pass }
+}
+
+pub proof fn Position.best_move_is_perfect(self) {
+  claim if not @is_over() {
+    try_move(self, @best_move()) is some(next) and -next.perfect_margin() == @perfect_margin()
+  }
+
+  (own, enemy) = (@discs(@turn), @discs(@turn.other()))
+  @placements_are_the_moves(@turn)
+  perfect.best_is_the_highest(@board, own, enemy, 64)
+  perfect.place_or_pass(@board, own, enemy)
+  prove @is_over() or @margin_after(@best_move()) == @perfect_margin()
+  @margin_of_a_move(@best_move())
+}
+
 proof fn moves_are_the_placements(position: Position) {
   spec cells = position.placements(position.turn)
   claim (try_move(position, :pass) is not none) == (cells == 0 and not position.is_over())

@@ -22,7 +22,7 @@ spec fn are_bracketed(
 }
 
 // The probes are true for their bars, and are still for the positions that they were for.
-spec fn are_true(probes: [Probe], before: [Probe], board: Cells, bars: [Bar]) -> Bool {
+pub spec fn are_true(probes: [Probe], before: [Probe], board: Cells, bars: [Bar]) -> Bool {
   probes.size == before.size and probes.size == bars.size and every root, probe in probes {
     probe.is_true(board, bars[root]) and probe.position == before[root].position
   }
