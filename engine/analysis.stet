@@ -51,6 +51,7 @@ pub fn Analysis.new(start: Position, options: Options = Options {}) -> Analysis 
 // Says what's known so far. It searches nothing.
 pub fn Analysis.report(self) -> Report {
   claim result.position == @position(), result.is_true()
+  claim result.has_its_verdict(), result.has_its_suggestion()
 
   @standing.report(@search.positions())
 }
@@ -59,6 +60,7 @@ pub fn Analysis.report(self) -> Report {
 // up to 50,000 past that.
 pub fn Analysis.think(edit self, goal: Goal, budget: Int) -> Outcome {
   claim @position() == (old self).position()
+  claim if result == :goal_met { goals.is_reached(goal, @report()) }
 
   before = @search.positions()
   while not goals.is_met(goal, @standing) {
@@ -66,6 +68,7 @@ pub fn Analysis.think(edit self, goal: Goal, budget: Int) -> Outcome {
     @step(goal)
   }
 
+  proof goals.met_is_reached(goal, @standing, @search.positions())
   :goal_met
 }
 

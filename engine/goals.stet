@@ -5,7 +5,7 @@ import ./children { Child }
 import ./grid { Cells }
 import ./margins { Bar }
 import ./ordering
-import ./standing { Choice, Standing }
+import ./standing { Choice, Report, Standing }
 import ./ranges { Range }
 
 pub type Goal =
@@ -48,6 +48,26 @@ pub fn is_met(goal: Goal, standing: Standing) -> Bool {
     :margin => standing.range.is_exact() and hint.range == standing.range
     :every_move => standing.choices.all(choice => choice.range.is_exact())
   }
+}
+
+// What a goal is for: the report tells a player the truth, and its suggestion does what it says.
+pub spec fn is_reached(goal: Goal, report: Report) -> Bool {
+  best = report.position.perfect_margin()
+  hinted = if report.suggestion is some(move) { report.position.margin_after(move) } else { best }
+  match goal {
+    :who_wins => report.verdict != :unknown and hinted.sign() == best.sign()
+    :margin => report.range.lowest == best and report.range.highest == best and hinted == best
+    :every_move => every entry in report.moves { entry.range.lowest == entry.range.highest }
+  }
+}
+
+pub proof fn met_is_reached(goal: Goal, standing: Standing, positions_searched: Int) {
+  require is_met(goal, standing)
+  claim is_reached(goal, standing.report(positions_searched))
+
+  standing.has_the_best_margin()
+  if standing.suggested() is some(hint) { standing.position.margin_of_a_move(hint.move) }
+  standing.position.is_over_has_its_margin()
 }
 
 // Returns what to ask next, which is nothing if the goal is met or still needs its first bars. Any

@@ -41,6 +41,7 @@ pub fn verdict(range: Range) -> Verdict {
 // Returns what a position shows with no search. Each side ends with at least its permanent discs.
 pub fn at_sight(position: Position) -> Range {
   claim result.has(position.perfect_margin())
+  claim if position.is_over() { result.is_exact() }
 
   if position.is_over() {
     proof position.is_over_has_its_margin()

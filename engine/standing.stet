@@ -40,6 +40,31 @@ pub spec fn Report.is_true(self) -> Bool {
     }
 }
 
+// The verdict is the one that its range gives, so it's that of perfect play if it's known.
+pub spec fn Report.has_its_verdict(self) -> Bool {
+  margin = @position.perfect_margin()
+  match @verdict {
+    :win => @range.lowest > 0 and margin > 0
+    :loss => @range.highest < 0 and margin < 0
+    :draw => @range.lowest == 0 and @range.highest == 0 and margin == 0
+    :unknown => @range.lowest <= 0 <= @range.highest and @range.lowest < @range.highest
+  }
+}
+
+pub spec fn Report.has_its_suggestion(self) -> Bool {
+  move = @suggestion else return @position.is_over()
+  any hint in @moves {
+    hint.move == move and is_fit_to_suggest(hint, @moves, @range)
+  }
+}
+
+// It may be best, and if any move can't lose, it has the greatest lowest margin.
+spec fn is_fit_to_suggest(hint: RangedMove, moves: [RangedMove], range: Range) -> Bool {
+  hint.range.highest >= range.lowest and every other in moves {
+    other.range.lowest < 0 or other.range.lowest <= hint.range.lowest
+  }
+}
+
 spec fn moves_of(entries: [RangedMove]) -> [Move] { entries.map(entry => entry.move) }
 
 // A legal move and where it leads. The guess at its margin is in sixteenths of a disc.
@@ -53,6 +78,7 @@ pub type Standing {
   pub readonly choices: List<Choice>,
 }
   claim @range.lowest <= @position.perfect_margin() <= @range.highest
+  claim if @position.is_over() { @range.is_exact() }
   claim are_the_moves(@choices, @position)
 
 // `known` is what's already known of the position's margin.
@@ -147,6 +173,14 @@ fn Choice.likeliest(self) -> Int {
 
 // Returns the move to suggest, or none if the game is over.
 pub fn Standing.suggested(self) -> Choice? {
+  claim (result is none) == @position.is_over()
+  claim if result is some(hint) {
+    @choices.has(hint)
+      and (@may_be_best(hint) or (hint.range.lowest >= 0 and @is_surest(hint)))
+      and (@is_surest(hint) or every other in @choices { other.range.lowest < 0 })
+  }
+
+  proof @has_the_best_margin()
   surest = try @choices.max_by(choice => (choice.range.lowest, choice.range.highest))
   if surest.range.lowest >= 0 { return surest }
 
@@ -156,16 +190,21 @@ pub fn Standing.suggested(self) -> Choice? {
     .max_by(choice => (choice.range.highest >= 0, choice.likeliest(), choice.range.lowest))
 }
 
+fn Standing.is_surest(self, choice: Choice) -> Bool {
+  @choices.all(other => other.range.lowest <= choice.range.lowest)
+}
+
 // The surest move has to be suggested if it can't lose, but so does one that may be best. Without a
 // witness those can differ, so the report holds back that the surest falls short.
 fn Standing.shown_range(self, choice: Choice) -> Range {
-  is_surest = @choices.all(other => other.range.lowest <= choice.range.lowest)
-  if not is_surest or choice.range.lowest < 0 { return choice.range }
+  if not @is_surest(choice) or choice.range.lowest < 0 { return choice.range }
   Range { ..choice.range, highest: max(choice.range.highest, @range.lowest) }
 }
 
 pub fn Standing.report(self, positions_searched: Int) -> Report {
   claim result.position == @position, result.range == @range, result.is_true()
+  claim result.has_its_verdict(), result.has_its_suggestion()
+  claim result.suggestion == @suggested()?.move
 
   moves = @choices.map(choice => RangedMove { move: choice.move, range: @shown_range(choice) })
   spec listed = moves
@@ -173,6 +212,21 @@ pub fn Standing.report(self, positions_searched: Int) -> Report {
   prove moves_of(listed) == @position.moves()
   proof permutation_map(sorted, listed, entry => entry.move)
   prove is_permutation(moves_of(sorted), moves_of(listed))
+  prove every entry in listed {
+    any choice in @choices { entry.range.lowest == choice.range.lowest }
+  }
+
+  prove if @suggested() is some(hint) {
+    entry = RangedMove { move: hint.move, range: @shown_range(hint) }
+    listed.has(entry) and is_fit_to_suggest(entry, listed, @range)
+  }
+
+  prove every entry in listed {
+    if is_fit_to_suggest(entry, listed, @range) {
+      sorted.has(entry) and is_fit_to_suggest(entry, sorted, @range)
+    }
+  }
+
   Report {
     position: @position,
     range: @range,

@@ -52,11 +52,12 @@ proof fn no_move_is_better(position: Position, move: Move) {
   position.no_move_is_better()
 }
 
-proof fn Standing.has_the_best_margin(self) {
+pub proof fn Standing.has_the_best_margin(self) {
   claim every choice in @choices { choice.margin() <= @position.perfect_margin() } by {
     no_move_is_better(@position, choice.move)
   }
 
+  claim @choices.is_empty() == @position.is_over()
   claim @choices.is_empty()
     or any choice in @choices { choice.margin() == @position.perfect_margin() }
 
