@@ -23,10 +23,10 @@ There are none.
 - A drawing's rows have to be of one length, and a space isn't a symbol. `draw` leaves off rows and columns at the bottom and right that are all holes.
 - Where several moves are equally good, `solve` may give any of them, and which one can depend on the options. `score_moves` lists them in the order of their cells.
 - A search that goes past `max_positions` fails with `TooManyPositions`, and gives no estimate. Its workers first finish the round that they're in, which takes each at most 50,000 positions past the limit, in a search of any size. Positions that it looks at only to order moves count too. An ending of eight empty cells or fewer is always solved, and so are the last eight cells of a solution's line, so `positions_searched` can be a little over the limit.
-- An ending of fewer than 12 empty cells is searched on the caller's thread alone.
+- An ending of fewer than 12 empty cells is searched on the caller's thread alone. That and the next rule also hold once an analysis has followed a game there.
 - Empty cells that the solver can show nobody will ever play don't count toward those sizes, and cost it no more than holes.
-- Thinking never widens a range, and a move that's played leaves a range at least as tight as that move's. Before any thinking, a side with P discs marked permanent, on a board of N cells, is known to end no worse than 2P − N.
-- A suggested move's highest is never below the position's lowest. If any move's lowest is 0 or more, it has the greatest lowest.
-- After a move, a position's lowest can be known before it's known which move reaches it. The two rules for a suggestion could then clash. So until that move is found, the report gives the moves with the greatest lowest, if that's 0 or more, a highest of at least the position's lowest.
-- Thinking may pass its budget by 50,000 positions for each worker. A budget of zero or less, or a goal that's already met, searches nothing. If the goal is met as the budget runs out, it says that the goal is met.
+- A move that's played leaves a range at least as tight as that move's. Before any thinking, a side with P discs marked permanent, on a board of N cells, is known to end no worse than 2P − N.
+- A suggested move's highest is never below the position's lowest. Where it's a guess, a move that's known to lose is suggested only if they all do.
+- After a move, a position's lowest can be known before it's known which move reaches it. A move that can't lose could then have the greatest lowest, and a highest below the position's lowest, so that no suggestion would keep both rules. So until that move is found, the report gives the moves with the greatest lowest, if that's 0 or more, a highest of at least the position's lowest.
+- A budget of zero or less, or a goal that's already met, searches nothing. If the goal is met as the budget runs out, it says that the goal is met.
 - Over random endings of 22 to 24 empty cells, who wins takes at most a third of the positions that `solve` does. The margin takes at most a fifth more than `solve`, and every move at most a fifth more than `score_moves`.

@@ -1,5 +1,5 @@
 # discs
-A Stet package for sandwich-and-flip games, such as Othello, on boards with holes. It finds moves and flips, marks discs that can never flip again, and solves endings exactly, at some 50 million positions a second on four cores. A board is any shape that fits in 8 rows and 8 columns.
+A Stet package for sandwich-and-flip games, such as Othello, on boards with holes. It finds moves and flips, marks discs that can never flip again, and solves endings exactly, at some 50 million positions a second on four cores. An analysis gives hints at any time, and follows a game. A board is any shape that fits in 8 rows and 8 columns.
 
 Add it to your project with `stet add PATH_TO_THIS_FOLDER games/discs`.
 
@@ -29,6 +29,7 @@ fn main() {
 | `position.is_over()`, `position.margin(side)` | Whether neither side can place a disc, and how many more discs a side has |
 | `solve(position, options)` | The final margin of the player to move, a line of perfect play, and the permanent discs |
 | `score_moves(position, options)` | The final margin of every legal move, best first |
+| `Analysis.new(position, options)` | An analysis, which is described below |
 | `draw(position, marked)`, `list(cells)`, `name(cell)` | A drawing with the marked discs in lower case, the cells of a set, and a name such as d3 |
 
 A cell is the number `8 * row + column`, from 0 at the top left, and a set of cells is a u64 with a bit for each. `Options` has `max_positions` (no limit by default), `memory_bytes` (64 MiB at most by default), `prune_with_permanent` and `workers`, the number of threads (4 by default, and a search uses at most 256). The same call always gives the same result, on any number of cores.
@@ -39,6 +40,54 @@ demo/main.stet is a longer example:
 
     stet build demo/main.stet -o tmp/demo && tmp/demo
 
+## Following a game
+An analysis thinks for as long as an app can spare, loses none of that work, and can be read at any time. This is demo/follow.stet:
+
+```stet
+import games/discs
+
+fn main() {
+  start = discs.parse("#X...#\nXX...O\nXXOOOO\nXXXXOO\n.#OXOO\n#..O.#", :black)
+  var analysis = discs.Analysis.new(start)
+  loop {
+    // First find who wins, and only then by how much. An app can think again whenever it's idle.
+    if analysis.think(:who_wins, 500_000) == :goal_met { _ = analysis.think(:margin, 500_000) }
+
+    report = analysis.report()
+    (lowest, highest) = (report.range.lowest, report.range.highest)
+    Console.print(
+      "{report.position.turn}: {report.verdict}, with a margin from {lowest} to {highest}"
+    )
+
+    // Here both players take the hint, but any legal move will do.
+    move = report.suggestion else break
+    if move is :place(cell) { Console.print("  plays {discs.name(cell)}") }
+    analysis.play(move)
+  }
+}
+```
+
+| Call | What it does |
+|-|-|
+| `analysis.think(goal, budget)` | Searches until the goal is met or it has looked at `budget` more positions, and returns `:goal_met` or `:budget_spent`. It never fails. Each worker may go 50,000 positions past the budget. |
+| `analysis.report()` | Says what's known so far, without searching |
+| `analysis.play(move)` | Follows a move or a pass, without searching, and keeps what's known of it. An illegal move fails as `after` does, and changes nothing. |
+
+| Goal | It's met once | Positions, for 22 to 24 empty cells |
+|-|-|-|
+| `:who_wins` | The verdict is known and, unless it's a loss, the suggested move secures it | About a ninth of `solve`'s, though a close game can take as many |
+| `:margin` | The position's range is one number, and the suggested move's is the same | About as many as `solve` |
+| `:every_move` | Each move's range is one number | About as many as `score_moves` |
+
+A report has these fields, and its margins are those of the player to move:
+- `position`, and its `range`: the `lowest` and the `highest` that its margin of perfect play can be. Thinking never widens a range.
+- `moves`: each legal `move` with its `range`, by lowest and then by highest, the greater first, and then by cell.
+- `verdict`: `:win`, `:loss`, `:draw` or `:unknown`.
+- `suggestion`: a move, unless the game is over. If any move is sure not to lose, it's one with the greatest lowest. Otherwise it's the network's guess, among the moves that may be best.
+- `positions_searched`, since the analysis began.
+
+Toward one goal, any budgets end in the very same report as one long think. `max_positions` plays no part, and what's said of memory above holds for an analysis's whole life. `play` passes once over the memory that's in use, which takes a few milliseconds for 64 MiB.
+
 ## How it works
 | In engine/ | |
 |-|-|
@@ -48,6 +97,7 @@ demo/main.stet is a longer example:
 | reach | Empty cells that nobody can ever play, such as those behind a wall, are searched as holes. |
 | rays, rows | The search's own parallel prefix, which makes eight moves at once. |
 | search, planner, worker, probes | The search goes in rounds. A planner gives each thread the branches that are surest to be needed. |
+| analysis, goals, standing, ranges | An analysis keeps a range for each move, and asks the same search whether a move's margin is above a bar. It goes a round at a time, and a budget only decides how many. |
 | pruning, memo, recent | It drops a position once the enemy's permanent discs, or what it remembers, show that it can't be good enough. The memo starts small, and grows eightfold between rounds. |
 | last_cells, last_three | The last eight empty cells stay in vectors, and regions with an odd number of them go first. |
 | children, ordering, regions, lookahead | Earlier, moves that leave few replies go first. From 12 empty cells, a network's estimate counts too, and odd regions get a bonus. |
@@ -75,7 +125,7 @@ These are its figures for 20 empty cells, on those four cores. Each further empt
 | Seven holes | 35 million | 0.017 s | 0.026 s |
 
 ## What's proved
-These hold on every board. The laws are in proved.stet and discs.stet, and rest on the cell-by-cell rules in engine/rules.stet. The longer proofs are in engine/proofs/.
+These hold on every board. The laws are in proved.stet, discs.stet and engine/analysis.stet, and rest on the cell-by-cell rules in engine/rules.stet. The longer proofs are in engine/proofs/.
 
 **Moves**
 - A disc can be placed exactly when its cell is empty and it traps an enemy line. It then flips the trapped discs, and no others.
@@ -92,14 +142,23 @@ These hold on every board. The laws are in proved.stet and discs.stet, and rest 
 - Its moves are legal, each keeps that margin, and they end the game with it. Its permanent discs are those of `position.permanent()`.
 - `score_moves` gives each legal move with the margin of perfect play after it, best first.
 
-**Where the proofs stop.** `after` and `permanent` are proved to end, and never to panic. The search isn't: its proof says that an answer is right, and not that there'll be one. Some of its indexes and sums are checked at run time, and so is that a worker's branch goes back to the position that it was taken from. A bug there would panic, and not give a wrong margin. The proofs start from a `Position`, so they don't cover reading one from a drawing.
+**An analysis.** Whatever the budgets, goals, options and moves played:
+- A report is of the position that the moves have led to, and lists its legal moves. Every range in it contains the margin of perfect play. The verdict is the one that the position's range gives, so it's never wrong.
+- A move is suggested unless the game is over. Its highest isn't below the position's lowest, and if any move's lowest is 0 or more, it has the greatest lowest.
+- When `think` says that who wins is met, the verdict is known and the suggested move keeps it. For the margin, the position's range is exact and the suggested move reaches it. For every move, each move's range is exact.
+- `play` refuses just the moves that `after` does, and then changes nothing.
+
+**Where the proofs stop.** `after` and `permanent` are proved to end, and never to panic. The search and an analysis aren't: their proofs say that an answer is right, and not that there'll be one. Some of its indexes and sums are checked at run time, and so is that a worker's branch goes back to the position that it was taken from. A bug there would panic, and not give a wrong margin. The proofs start from a `Position`, so they don't cover reading one from a drawing.
 
 ## What's only tested
 The tests compare the package with a plain version that works a cell at a time (tests/plain.tests), on generated boards with holes. The scripts in test/ run the larger positions in test/programs/ as optimized builds, on real threads.
 - **The solver does return an answer,** with no panic. Its margins are compared with the plain version's up to 13 empty cells, with a textbook search's on boards with holes at 18 to 20, and with five published Othello endings of 20 to 23. Tests also run 2 to 8 workers in very short rounds and with little memory, and give a small ending any values of the options.
 - **A limit that's enough changes nothing, and one that's far too low stops the search.** The first is tried on endings of up to 20 empty cells, with 1 to 8 workers and with a memo that grows. The second is tried on 24 to 53 with limits of up to half a million, on the opening with 100 million, and on searches whose count starts at a trillion. A search may pass its limit by at most 50,000 positions for each worker.
-- **A search keeps within `memory_bytes`, and a short one holds little.** One test counts the bytes that its tables ask for. test/memory.sh measures the peaks of some 100 searches, with 1 to 8 workers and up to 2 TiB allowed. A worker's own memory isn't capped by the code: those searches need under 1 MiB for each, and so did the worst of some 3,000 odd boards that were measured by hand.
+- **A search keeps within `memory_bytes`, and a short one holds little.** One test counts the bytes that its tables ask for. test/memory.sh measures the peaks of some 100 searches and 50 analyses, half of which follow a game to its end, with 1 to 8 workers and up to 2 TiB allowed. A worker's own memory isn't capped by the code: those searches need under 1 MiB for each, and so did the worst of some 3,000 odd boards that were measured by hand.
+- **An analysis gets somewhere.** The proofs would allow ranges that never narrow. Tests check that it meets its goals, that no range widens, that a move keeps its range, that permanent discs bound the first report, and that hints are sensible. Its ranges are compared with the plain version's up to 9 empty cells, and with the solver's up to 24.
+- **Thinking in slices gives what one think gives,** and passes a budget by at most 50,000 positions for each worker. Slices are tried on generated endings of up to 18 empty cells, with 1 to 8 workers, and on one deeper ending. Budgets are tried through whole games.
+- **What each goal costs.** test/costs.sh checks it at 18 to 20 empty cells, and slow/costs.sh, which takes a few minutes and isn't part of the gate, at 22 to 24.
 - **Which discs get marked permanent.** The proofs would allow marking none, so tests have drawings for each way of finding them, and check every entry of the line table.
 - **Which empty cells the search leaves out.** The proofs would allow leaving them all in, so tests check that nooks, and walled-off rooms with at most one side's discs, cost no more than holes. Other cells that can't be played may still slow it.
-- **The same call gives the same solution.**
-- Reading and drawing positions, the order of the list of moves and of equal scores, and the order in which moves are searched.
+- **The same call gives the same solution,** and the same calls the same reports.
+- Reading and drawing positions, the order of the list of moves, of equal scores and of a report's moves, and the order in which moves are searched.

@@ -5,8 +5,8 @@ import ./children { Child }
 import ./grid { Cells }
 import ./margins { Bar }
 import ./ordering
-import ./standing { Choice, Report, Standing }
 import ./ranges { Range }
+import ./standing { Choice, Report, Standing }
 
 pub type Goal =
   // The verdict is known and, unless it's a loss, the suggested move's lowest margin secures it.
