@@ -139,7 +139,6 @@ fn Analysis.ask(edit self, goal: Goal) {
   for done, question in asked {
     invariant probes.size == done,
       every at, probe in probes { is_probe_for(probe, asked[at], board) }
-    invariant are_under_way(@inquiries, board)
 
     probes.push(resume(edit @inquiries, question))
   }

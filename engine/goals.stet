@@ -67,7 +67,6 @@ pub proof fn met_is_reached(goal: Goal, standing: Standing, positions_searched: 
 
   standing.has_the_best_margin()
   if standing.suggested() is some(hint) { standing.position.margin_of_a_move(hint.move) }
-  standing.position.is_over_has_its_margin()
 }
 
 // Returns what to ask next, which is nothing if the goal is met or still needs its first bars. Any

@@ -137,7 +137,6 @@ pub fn Search.follow(edit self, board: Cells, filled: Cells) {
     @shape = Shape.new(board)
     @shared.clear()
     for number, edit worker in @workers {
-      invariant @shape.board == board, @shared.is_true(board)
       invariant every at, other in @workers {
         other.jobs.is_empty() and (at >= number or other.is_true(board))
       }

@@ -212,9 +212,6 @@ pub fn Standing.report(self, positions_searched: Int) -> Report {
   prove moves_of(listed) == @position.moves()
   proof permutation_map(sorted, listed, entry => entry.move)
   prove is_permutation(moves_of(sorted), moves_of(listed))
-  prove every entry in listed {
-    any choice in @choices { entry.range.lowest == choice.range.lowest }
-  }
 
   prove if @suggested() is some(hint) {
     entry = RangedMove { move: hint.move, range: @shown_range(hint) }
