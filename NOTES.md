@@ -1,7 +1,7 @@
 # Notes
 
 ## Open questions
-There are none.
+- What should a report say when the two rules for a suggestion clash? After a move, a position's lowest can be known, say 7, before it's known which move reaches it. The move with the greatest lowest may then be known to give 2 to 3. It has to be suggested, since its lowest is 0 or more, and it mustn't be, since its highest is below 7. Today it's suggested, and its range is given as 2 to 7 until a move that reaches 7 is found. That keeps both rules and is still true, but says less than is known.
 
 ## Rules that must always hold
 1. A disc that's marked permanent never flips in any later legal play.
@@ -27,6 +27,5 @@ There are none.
 - Empty cells that the solver can show nobody will ever play don't count toward those sizes, and cost it no more than holes.
 - A move that's played leaves a range at least as tight as that move's. Before any thinking, a side with P discs marked permanent, on a board of N cells, is known to end no worse than 2P − N.
 - A suggested move's highest is never below the position's lowest. Where it's a guess, a move that's known to lose is suggested only if they all do.
-- After a move, a position's lowest can be known before it's known which move reaches it. A move that can't lose could then have the greatest lowest, and a highest below the position's lowest, so that no suggestion would keep both rules. So until that move is found, the report gives the moves with the greatest lowest, if that's 0 or more, a highest of at least the position's lowest.
 - A budget of zero or less, or a goal that's already met, searches nothing. If the goal is met as the budget runs out, it says that the goal is met.
 - Over random endings of 22 to 24 empty cells, who wins takes at most a third of the positions that `solve` does. The margin takes at most a fifth more than `solve`, and every move at most a fifth more than `score_moves`.
