@@ -83,7 +83,7 @@ A report has these fields, and its margins are those of the player to move:
 - `position`, and its `range`: the `lowest` and the `highest` that its margin of perfect play can be. Thinking never widens a range.
 - `moves`: each legal `move` with its `range`, by lowest and then by highest, the greater first, and then by cell.
 - `verdict`: `:win`, `:loss`, `:draw` or `:unknown`.
-- `suggestion`: a move, unless the game is over. If any move is sure not to lose, it's one with the greatest lowest. Otherwise it's the network's guess, among the moves that may be best.
+- `suggestion`: a move, unless the game is over. If any move is sure not to lose, it's one with the greatest lowest, even where the position's range shows that some other move must be better. Otherwise it's the network's guess, among the moves that may be best.
 - `positions_searched`, since the analysis began.
 
 Toward one goal, any budgets end in the very same report as one long think. `max_positions` plays no part, and what's said of memory above holds for an analysis's whole life. `play` passes once over the memory that's in use, which takes a few milliseconds for 64 MiB.
@@ -144,7 +144,7 @@ These hold on every board. The laws are in proved.stet, discs.stet and engine/an
 
 **An analysis.** Whatever the budgets, goals, options and moves played:
 - A report is of the position that the moves have led to, and lists its legal moves. Every range in it contains the margin of perfect play. The verdict is the one that the position's range gives, so it's never wrong.
-- A move is suggested unless the game is over. Its highest isn't below the position's lowest, and if any move's lowest is 0 or more, it has the greatest lowest.
+- A move is suggested unless the game is over. If any move's lowest is 0 or more, it has the greatest lowest. Otherwise its highest isn't below the position's lowest.
 - When `think` says that who wins is met, the verdict is known and the suggested move keeps it. For the margin, the position's range is exact and the suggested move reaches it. For every move, each move's range is exact.
 - `play` refuses just the moves that `after` does, and then changes nothing.
 

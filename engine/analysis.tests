@@ -1,5 +1,7 @@
 import ../tests/plain { cramped, scattered }
-import ../tests/reports { expect_in_order, expect_no_wider, expect_true, is_within, meets }
+import ../tests/reports {
+  expect_in_order, expect_no_wider, expect_true, is_within, meets, suggested,
+}
 import ../tests/samples { position_of }
 import ./drawing
 import ./position { Side }
@@ -218,8 +220,9 @@ test "ranges only narrow while it's not known which move reaches the lowest" {
     }
 
     while analysis.think_checked(Goal.all[seed % 3], 1) == :budget_spent {
-      known = analysis.standing.choices.map(choice => choice.range)
-      clashes += Int(analysis.report().moves.any(entry => not known.has(entry.range)))
+      (report, known) = (analysis.report(), analysis.standing.choices.map(choice => choice.range))
+      expect report.moves.all(entry => known.has(entry.range))
+      clashes += Int(suggested(report) is some(hint) and hint.range.highest < report.range.lowest)
     }
   }
 

@@ -6,7 +6,7 @@ import ./grid { Cells }
 import ./margins { Bar }
 import ./ordering
 import ./ranges { Range }
-import ./standing { Choice, Report, Standing }
+import ./standing { Report, Standing }
 
 pub type Goal =
   // The verdict is known and, unless it's a loss, the suggested move's lowest margin secures it.
@@ -94,9 +94,7 @@ fn about_best_move(standing: Standing, board: Cells, bar: Bar) -> List<Question>
 
   var asked = List<Question>()
   for at, choice in standing.choices {
-    if choice.range.highest > bar and may_ask(standing, choice) {
-      asked.push(Question { at, child: choice.child(), bar })
-    }
+    if choice.range.highest > bar { asked.push(Question { at, child: choice.child(), bar }) }
   }
 
   empty = standing.position.empty() & board
@@ -113,16 +111,10 @@ fn about_each_move(standing: Standing, first_bars: [Bar]) -> List<Question> {
 
   var asked = List<Question>()
   for at, choice in standing.choices {
-    if choice.range.is_exact() or not may_ask(standing, choice) { continue }
+    if choice.range.is_exact() { continue }
     bar = next_bar(first_bars[at], choice.range)
     asked.push(Question { at, child: choice.child(), bar })
   }
 
   asked
-}
-
-// A move that isn't best waits for a witness. If it became the surest before then, the report would
-// have to widen its range: see `Standing.shown_range`.
-fn may_ask(standing: Standing, choice: Choice) -> Bool {
-  standing.may_be_best(choice) or standing.has_witness()
 }

@@ -58,10 +58,12 @@ pub spec fn Report.has_its_suggestion(self) -> Bool {
   }
 }
 
-// It may be best, and if any move can't lose, it has the greatest lowest margin.
+// If any move can't lose, it has the greatest lowest margin. Otherwise it may be best.
 spec fn is_fit_to_suggest(hint: RangedMove, moves: [RangedMove], range: Range) -> Bool {
-  hint.range.highest >= range.lowest and every other in moves {
-    other.range.lowest < 0 or other.range.lowest <= hint.range.lowest
+  if any sure in moves { sure.range.lowest >= 0 } {
+    every other in moves { other.range.lowest <= hint.range.lowest }
+  } else {
+    hint.range.highest >= range.lowest
   }
 }
 
@@ -152,12 +154,7 @@ fn Standing.deduce(edit self) {
   }
 }
 
-pub fn Standing.may_be_best(self, choice: Choice) -> Bool { choice.range.highest >= @range.lowest }
-
-// Whether a move is known to reach the position's lowest. Just after a move, none may be.
-pub fn Standing.has_witness(self) -> Bool {
-  @choices.any(choice => choice.range.lowest == @range.lowest)
-}
+fn Standing.may_be_best(self, choice: Choice) -> Bool { choice.range.highest >= @range.lowest }
 
 // Returns where it leads, as the search sees that.
 pub fn Choice.child(self) -> Child {
@@ -190,15 +187,8 @@ pub fn Standing.suggested(self) -> Choice? {
     .max_by(choice => (choice.range.highest >= 0, choice.likeliest(), choice.range.lowest))
 }
 
-fn Standing.is_surest(self, choice: Choice) -> Bool {
-  @choices.all(other => other.range.lowest <= choice.range.lowest)
-}
-
-// The surest move has to be suggested if it can't lose, but so does one that may be best. Without a
-// witness those can differ, so the report holds back that the surest falls short.
-fn Standing.shown_range(self, choice: Choice) -> Range {
-  if not @is_surest(choice) or choice.range.lowest < 0 { return choice.range }
-  Range { ..choice.range, highest: max(choice.range.highest, @range.lowest) }
+spec fn Standing.is_surest(self, choice: Choice) -> Bool {
+  every other in @choices { other.range.lowest <= choice.range.lowest }
 }
 
 pub fn Standing.report(self, positions_searched: Int) -> Report {
@@ -206,7 +196,7 @@ pub fn Standing.report(self, positions_searched: Int) -> Report {
   claim result.has_its_verdict(), result.has_its_suggestion()
   claim result.suggestion == @suggested()?.move
 
-  moves = @choices.map(choice => RangedMove { move: choice.move, range: @shown_range(choice) })
+  moves = @choices.map(choice => RangedMove { move: choice.move, range: choice.range })
   spec listed = moves
   sorted = moves.sorted_by(entry => (-entry.range.lowest, -entry.range.highest))
   prove moves_of(listed) == @position.moves()
@@ -214,7 +204,7 @@ pub fn Standing.report(self, positions_searched: Int) -> Report {
   prove is_permutation(moves_of(sorted), moves_of(listed))
 
   prove if @suggested() is some(hint) {
-    entry = RangedMove { move: hint.move, range: @shown_range(hint) }
+    entry = RangedMove { move: hint.move, range: hint.range }
     listed.has(entry) and is_fit_to_suggest(entry, listed, @range)
   }
 

@@ -33,8 +33,11 @@ pub fn expect_in_order(report: Report) {
   }
 
   hint = suggested(report) else panic("the suggested move is listed")
-  expect hint.range.highest >= range.lowest
-  if moves[0].range.lowest >= 0 { expect hint.range.lowest == moves[0].range.lowest }
+  if moves[0].range.lowest >= 0 {
+    expect hint.range.lowest == moves[0].range.lowest
+  } else {
+    expect hint.range.highest >= range.lowest
+  }
 }
 
 fn cell_of(move: Move) -> Int {
