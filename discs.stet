@@ -41,6 +41,7 @@ pub type Verdict = ranges.Verdict
 pub type DrawingError = drawing.DrawingError
 pub type SetupError = position.SetupError
 pub type IllegalMove = position.IllegalMove
+pub type NothingToTakeBack = analysis.NothingToTakeBack
 pub type TooManyPositions = search.TooManyPositions
 
 // Reads a position with a line for each row: X is black, O is white, a period is an empty cell and

@@ -15,6 +15,17 @@ import ./standing { Report, Standing }
 // Why thinking stopped. If both are so, it's `goal_met`.
 pub type Outcome = goal_met | budget_spent
 
+pub data NothingToTakeBack {}
+
+NothingToTakeBack is Shown {
+  fn text(self) -> Text {
+    "there's no move to take back, since the analysis began here"
+  }
+}
+
+// A move that was played, and what was known just before it.
+pub data Turn { before: Standing, move: Move }
+
 // The unfinished work on a question.
 type Inquiry { question: Question, probe: Probe }
 
@@ -32,6 +43,9 @@ pub type Analysis {
   search: Search,
   first_bars: FirstBars = FirstBars {},
   inquiries: List<Inquiry> = [],
+
+  // The moves that led here from where it began, in order.
+  turns: List<Turn> = [],
 }
   claim solver.is_in(@standing.position, @reach), @search.is_true(@reach.cells())
   claim are_under_way(@inquiries, @reach.cells())
@@ -83,7 +97,8 @@ pub fn Analysis.play(edit self, move: Move) fails IllegalMove {
   }
 
   proof solver.stays_in(@standing.position, move, @reach)
-  @standing = @standing.after(move)
+  next = @standing.after(move)
+  @turns.push(Turn { before: replace(edit @standing, next), move })
   (@first_bars, @inquiries) = (FirstBars {}, [])
   for at in 0..@standing.choices.size {
     child = @standing.choices[at].child()
@@ -95,6 +110,20 @@ pub fn Analysis.play(edit self, move: Move) fails IllegalMove {
   Position { board, black, white, .. } = @standing.position
   @reach = Reach.new(board, black, white)
   @search.follow(@reach.cells(), black | white)
+}
+
+// Goes back to before the last move, and returns that move. It keeps what was known there, and adds
+// what's been found since of the move. It searches nothing.
+pub fn Analysis.take_back(edit self) -> Move fails NothingToTakeBack {
+  Turn { before, move } = @turns.pop() else fail NothingToTakeBack {}
+  left = replace(edit @standing, before)
+  @standing.learn_from(move, left)
+  (@first_bars, @inquiries) = (FirstBars {}, [])
+
+  Position { board, black, white, .. } = @standing.position
+  @reach = Reach.new(board, black, white)
+  @search.go_back(@reach.cells())
+  move
 }
 
 // No step takes a worker more than 50,000 positions. It guesses just as `solve` and `score_moves`

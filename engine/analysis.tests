@@ -1,6 +1,6 @@
 import ../tests/plain { cramped, scattered }
 import ../tests/reports {
-  expect_in_order, expect_no_wider, expect_true, is_within, meets, suggested,
+  expect_in_order, expect_no_wider, expect_true, is_within, meets, range_of, suggested,
 }
 import ../tests/samples { position_of }
 import ./drawing
@@ -185,6 +185,19 @@ fn Analysis.play_checked(edit self, number: Int) {
   expect is_within(after.range, entry.range.opposite())
 }
 
+// Takes back a move, which was played after the report `before`, and checks what's kept.
+fn Analysis.take_back_checked(edit self, before: Report) {
+  left = @report()
+  move = @take_back()
+  after = @report()
+  expect_in_order(after)
+  expect_no_wider(before, after)
+  expect after.position.after(move) == left.position
+  expect after.positions_searched == left.positions_searched
+  expect is_within(range_of(move, after), left.range.opposite())
+  expect after.range.lowest >= range_of(move, after).lowest
+}
+
 type Action = think(Goal, u8) | finish(Goal) | play(u8)
 
 test "reports stay true through a game" (
@@ -203,6 +216,39 @@ test "reports stay true through a game" (
 
     expect_true(analysis.report())
   }
+}
+
+// Each step plays up to three moves, thinks, and then takes back up to three.
+test "taking back loses nothing, wherever a game wanders" (
+  seed: u64,
+  empties: u8,
+  options: Options,
+  steps: [(u8, Goal, u8, u8); 6],
+) {
+  var analysis = Analysis.new(position_of(scattered(seed, 9 - empties % 5), :black), options)
+  var earlier = List<Report>()
+  for (forward, goal, budget, back) in steps {
+    for _ in 0..forward % 4 {
+      if not analysis.report().position.is_over() { earlier.push(analysis.report()) }
+      analysis.play_checked(forward / 4)
+    }
+
+    _ = analysis.think_checked(goal, budget)
+    expect_true(analysis.report())
+    for _ in 0..back % 4 {
+      if earlier.pop() is some(before) {
+        analysis.take_back_checked(before)
+        expect_true(analysis.report())
+      } else {
+        report = analysis.report()
+        expect analysis.take_back() fails NothingToTakeBack {}
+        expect analysis.report() == report
+      }
+    }
+  }
+
+  expect analysis.think_checked(each(Goal.all), Int.max_value()) == :goal_met
+  expect_true(analysis.report())
 }
 
 // Games seldom get there, so this gives the position its margin and each worse move one bound.
@@ -250,4 +296,93 @@ test "a room that a move has shut doesn't slow the thinking after it" {
   carried.play(disc_on("a1"))
   expect carried.cost_of(:every_move) <= fresh.cost_of(:every_move)
   expect carried.report().moves == fresh.report().moves
+}
+
+test "a room that's open again is searched, once the move that shut it is taken back" {
+  start = parsed(".X....../O#....../X#######/..OOOX.O/XXOOOOX./.XXOXXXO/O.OXOO.X/.OXXXOO.")
+  var carried = Analysis.new(start), fresh = Analysis.new(start)
+  carried.play(disc_on("a1"))
+  _ = carried.cost_of(:every_move)
+  carried.take_back_checked(fresh.report())
+  expect carried.cost_of(:every_move) <= fresh.cost_of(:every_move)
+  expect carried.report().moves == fresh.report().moves
+}
+
+test "only a move that was played can be taken back" {
+  var analysis = Analysis.new(parsed(small_ending))
+  before = analysis.report()
+  expect analysis.take_back() fails NothingToTakeBack {}
+  expect analysis.report() == before
+  expect analysis.play(disc_on("c1")) fails :flips_nothing
+  expect analysis.take_back() fails NothingToTakeBack {}
+
+  analysis.play(disc_on("b6"))
+  expect analysis.take_back() == disc_on("b6")
+  expect analysis.report().position == parsed(small_ending, :black)
+  expect analysis.report().positions_searched == 0
+  expect analysis.take_back() fails NothingToTakeBack {}
+}
+
+test "every move still has its margin once one is taken back" {
+  var analysis = Analysis.new(parsed(small_ending))
+  _ = analysis.cost_of(:every_move)
+  analysis.play(disc_on("e2"))
+  _ = analysis.cost_of(:margin)
+  count = analysis.report().positions_searched
+  expect analysis.take_back() == disc_on("e2")
+
+  report = analysis.report()
+  expect report.positions_searched == count
+  expect report.moves.map(entry => entry.move) == ["b6", "c2", "d2", "c6", "e2"].map(disc_on)
+  expect report.moves.map(entry => entry.range) == [7, 0, -2, -3, -7].map(exactly)
+  expect analysis.cost_of(each(Goal.all)) == 0
+}
+
+test "each move that's tried keeps the margin that was found after it" {
+  var analysis = Analysis.new(parsed(small_ending))
+  for (name, margin) in [("e2", -7), ("c2", 0)] {
+    analysis.play(disc_on(name))
+    _ = analysis.cost_of(:margin)
+    expect analysis.report().position.turn == :white and analysis.report().range == exactly(-margin)
+    expect analysis.take_back() == disc_on(name)
+    expect range_of(disc_on(name), analysis.report()) == exactly(margin)
+    expect analysis.report().range.lowest >= margin
+  }
+
+  expect range_of(disc_on("e2"), analysis.report()) == exactly(-7)
+}
+
+test "a game is walked through from its end, a pass included" {
+  moves = ["b6", "a5", "e2", "d2", "c2"].map(disc_on)
+    + [Move.pass]
+    + ["e6", "c6", "e1", "d1", "c1"].map(disc_on)
+  var analysis = Analysis.new(parsed(small_ending))
+  for move in moves { analysis.play(move) }
+  expect analysis.report().position.is_over()
+
+  for at, margin in [7, 1, -1, 1, 5, -5, 5, 9, 7, -7, 7] {
+    expect analysis.take_back() == moves[10 - at]
+    _ = analysis.cost_of(:margin)
+    expect analysis.report().range == exactly(margin)
+  }
+
+  expect analysis.report().position == parsed(small_ending)
+}
+
+test "a sure move that was taken back is suggested until a better one is found" {
+  var analysis = Analysis.new(parsed(small_ending))
+  analysis.play(disc_on("d2"))
+  _ = analysis.cost_of(:every_move)
+  for name in ["d1", "e1"] { analysis.play(disc_on(name)) }
+  _ = analysis.cost_of(:margin)
+  expect analysis.take_back() == disc_on("e1")
+
+  report = analysis.report()
+  expect report.position.turn == :black and report.range == exactly(7)
+  expect range_of(disc_on("e1"), report) == exactly(3)
+  expect suggested(report)?.range.lowest == report.moves[0].range.lowest
+
+  _ = analysis.cost_of(:margin)
+  expect analysis.report().suggestion == disc_on("e6")
+  expect range_of(disc_on("e6"), analysis.report()) == exactly(7)
 }

@@ -131,25 +131,39 @@ pub fn Search.follow(edit self, board: Cells, filled: Cells) {
   proved require @is_true(before)
   claim @is_true(board)
 
-  if board == @shape.board {
-    @shared.forget_before(filled)
-  } else {
-    @shape = Shape.new(board)
-    @shared.clear()
-    for number, edit worker in @workers {
-      invariant every at, other in @workers {
-        other.jobs.is_empty() and (at >= number or other.is_true(board))
-      }
-
-      worker.pruner.shape = @shape
-      worker.pruner.recent.clear()
-      worker.learned.clear()
-    }
-  }
-
+  if board == @shape.board { @shared.forget_before(filled) } else { @change_board(board) }
   if (board & ~filled).count_ones() < threaded_cells {
     @workers[0].pruner.positions += @workers[1..].sum(worker => worker.positions())
     @workers.truncate(1)
+  }
+}
+
+// Makes ready for an earlier position of the same game. The board is larger if more cells were in
+// reach there.
+pub fn Search.go_back(edit self, board: Cells) {
+  spec before = old @shape.board
+  proved require @is_true(before)
+  claim @is_true(board)
+
+  if board != @shape.board { @change_board(board) }
+}
+
+// What it remembers is only known to be true on the old board, so it forgets that.
+fn Search.change_board(edit self, board: Cells) {
+  spec before = old @shape.board
+  proved require @is_true(before)
+  claim @is_true(board)
+
+  @shape = Shape.new(board)
+  @shared.clear()
+  for number, edit worker in @workers {
+    invariant every at, other in @workers {
+      other.jobs.is_empty() and (at >= number or other.is_true(board))
+    }
+
+    worker.pruner.shape = @shape
+    worker.pruner.recent.clear()
+    worker.learned.clear()
   }
 }
 

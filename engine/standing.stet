@@ -122,6 +122,15 @@ pub fn Standing.after(self, move: Move) -> Standing fails IllegalMove {
   Standing.new(next, choice.range.opposite())
 }
 
+// Adds what's known of the position that a move leads to.
+pub fn Standing.learn_from(edit self, move: Move, later: Standing) {
+  proved require try_move(@position, move) == later.position
+  claim @is_narrowed_from(old self)
+
+  at = @choices.find_where(choice => choice.move == move) else panic("each legal move is a choice")
+  @narrow(at, later.range.opposite())
+}
+
 // Adds to what's known of a move.
 pub fn Standing.narrow(edit self, at: Size, found: Range) {
   proved require at < @choices.size, found.lowest <= @choices[at].margin() <= found.highest

@@ -10,6 +10,10 @@ pub fn suggested(report: Report) -> RangedMove? {
   report.moves.first_where(entry => entry.move == report.suggestion)
 }
 
+pub fn range_of(move: Move, report: Report) -> Range {
+  report.moves.first_where(entry => entry.move == move)?.range else panic("each move is listed")
+}
+
 // The report agrees with itself, and with the position's permanent discs.
 pub fn expect_in_order(report: Report) {
   Report { position, range, moves, .. } = report

@@ -17,6 +17,9 @@ fn main() -> u8 {
   }
 
   if not hints_at_the_opening() { return io.report(1, "the opening's report is wrong") }
+  if not keeps_a_tried_win() {
+    return io.report(1, "a move that was taken back lost its win")
+  }
 
   var rng = random.new(1)
   for number in 0..24 {
@@ -68,6 +71,23 @@ fn slices_alike(options: Options) -> Bool {
     and whole.report() == report
     and report.range == Range { lowest: 47, highest: 47 }
     and hint(report) == "g3"
+}
+
+fn keeps_a_tried_win() -> Bool {
+  g3 = Move.place(22)
+  var analysis = Analysis.new(parsed(won_by_47))
+  analysis.play(g3)
+  _ = analysis.think(:margin, 1_000_000_000)
+  left = analysis.report()
+  taken = analysis.take_back()
+  report = analysis.report()
+  left.range == Range { lowest: -47, highest: -47 }
+    and taken == g3
+    and range_of(g3, report) == Range { lowest: 47, highest: 47 }
+    and hint(report) == "g3"
+    and report.verdict == :win
+    and analysis.think(:who_wins, 1_000_000_000) == :goal_met
+    and analysis.report().positions_searched == left.positions_searched
 }
 
 // test/memory.sh measures the memory that this holds.
