@@ -122,7 +122,7 @@ pub fn Analysis.take_back(edit self) -> Move fails NothingToTakeBack {
 
   Position { board, black, white, .. } = @standing.position
   @reach = Reach.new(board, black, white)
-  @search.go_back(@reach.cells())
+  @search.go_back(@reach.cells(), black | white)
   move
 }
 

@@ -225,6 +225,7 @@ test "taking back loses nothing, wherever a game wanders" (
   options: Options,
   steps: [(u8, Goal, u8, u8); 6],
 ) {
+  set_time_limit(120s)
   var analysis = Analysis.new(position_of(scattered(seed, 9 - empties % 5), :black), options)
   var earlier = List<Report>()
   for (forward, goal, budget, back) in steps {
@@ -247,8 +248,11 @@ test "taking back loses nothing, wherever a game wanders" (
     }
   }
 
-  expect analysis.think_checked(each(Goal.all), Int.max_value()) == :goal_met
-  expect_true(analysis.report())
+  for goal in Goal.all {
+    var finished = copy analysis
+    expect finished.think_checked(goal, Int.max_value()) == :goal_met
+    expect_true(finished.report())
+  }
 }
 
 // Games seldom get there, so this gives the position its margin and each worse move one bound.

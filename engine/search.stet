@@ -50,6 +50,9 @@ pub type Search {
   shared: Memo,
   workers: List<Worker>,
 
+  // How many of the workers take part. The rest wait, in case a game goes back to a larger ending.
+  active_count: Size,
+
   // How many positions each worker searches in a round, at the least.
   shortest_round: Int = 4000,
 }
@@ -107,7 +110,13 @@ pub fn Search.new(board: Cells, empty_count: Int, options: Options) -> Search {
     ahead: Lookahead.new(options.max_positions),
   })
 
-  Search { shape, max_positions: options.max_positions, shared: Memo.new(most_buckets), workers }
+  Search {
+    shape,
+    max_positions: options.max_positions,
+    shared: Memo.new(most_buckets),
+    workers,
+    active_count: worker_count,
+  }
 }
 
 pub fn Search.positions(self) -> Int { @workers.sum(worker => worker.positions()) }
@@ -132,20 +141,22 @@ pub fn Search.follow(edit self, board: Cells, filled: Cells) {
   claim @is_true(board)
 
   if board == @shape.board { @shared.forget_before(filled) } else { @change_board(board) }
-  if (board & ~filled).count_ones() < threaded_cells {
-    @workers[0].pruner.positions += @workers[1..].sum(worker => worker.positions())
-    @workers.truncate(1)
-  }
+  @active_count = @workers_for(filled)
 }
 
 // Makes ready for an earlier position of the same game. The board is larger if more cells were in
 // reach there.
-pub fn Search.go_back(edit self, board: Cells) {
+pub fn Search.go_back(edit self, board: Cells, filled: Cells) {
   spec before = old @shape.board
   proved require @is_true(before)
   claim @is_true(board)
 
   if board != @shape.board { @change_board(board) }
+  @active_count = @workers_for(filled)
+}
+
+fn Search.workers_for(self, filled: Cells) -> Size {
+  if (@shape.board & ~filled).count_ones() < threaded_cells { 1 } else { @workers.size }
 }
 
 // What it remembers is only known to be true on the old board, so it forgets that.
@@ -230,7 +241,7 @@ pub fn Search.first_bars(edit self, positions: [Child]) -> List<Bar> {
 
   var bars = List<Bar>.filled(positions.size, 0)
   if positions.is_empty() { return bars }
-  share = positions.size.ceil_div(@workers.size)
+  share = positions.size.ceil_div(@active_count)
   budget = ordering.longest_look / share
   edit workers = @workers[..]
   parallel.each_index(positions.size.ceil_div(share), number => {
@@ -294,8 +305,8 @@ pub fn Search.advance(edit self, edit probes: [Probe], bars: [Bar], need: Need =
   if @positions() > positions_per_bucket * @shared.bucket_count() { @shared.grow() }
 
   share = (@positions() / round_divisor).clamp(@shortest_round, longest_round)
-  picks = planner.pick(probes, bars, @shape.board, @workers.size, need)
-  busy_count = min(picks.size, @workers.size)
+  picks = planner.pick(probes, bars, @shape.board, @active_count, need)
+  busy_count = min(picks.size, @active_count)
   for at, pick in take picks {
     invariant are_true(probes, old probes, board, bars),
       are_busy(@workers, 0, busy_count, board, bars)

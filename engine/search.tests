@@ -150,6 +150,21 @@ test "a search that follows a game below 12 empty cells keeps its count, and one
   for (filled, worker_count) in [(1, 4), (2, 1)] {
     empty = plain.mask(grid.list(game.cells_with(:empty))[filled..])
     search.follow(board, board & ~empty)
-    expect search.workers.size == worker_count and search.positions() == positions
+    expect search.active_count == worker_count and search.positions() == positions
   }
+}
+
+test "a search uses one worker below 12 empty cells, and all of them once it goes back" {
+  game = scattered(0, 13)
+  (board, empty) = (~game.cells_with(:hole), game.cells_with(:empty))
+  var search = hurried(game, 4, 100, 1 << 20)
+  later = game.placed(game.placements()[0])
+  last = later.placed(later.placements()[0])
+  search.follow(board, board & ~last.cells_with(:empty))
+  expect search.margins([child_of(last)]) == [last.margin()]
+  expect search.workers[1..].all(worker => worker.positions() == 0)
+
+  search.go_back(board, board & ~empty)
+  expect search.margins([child_of(game)]) == [game.margin()]
+  expect search.workers.all(worker => worker.positions() > 0)
 }
