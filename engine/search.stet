@@ -55,6 +55,10 @@ pub type Search {
 
   // How many positions each worker searches in a round, at the least.
   shortest_round: Int = 4000,
+
+  // Its count when it last went back. Rounds grow with the work since then, as a new search's
+  // would.
+  earlier_positions: Int = 0,
 }
 
 // It's for this board, it's between rounds, and all that it remembers is true.
@@ -153,6 +157,7 @@ pub fn Search.go_back(edit self, board: Cells, filled: Cells) {
 
   if board != @shape.board { @change_board(board) }
   @active_count = @workers_for(filled)
+  @earlier_positions = @positions()
 }
 
 fn Search.workers_for(self, filled: Cells) -> Size {
@@ -304,7 +309,8 @@ pub fn Search.advance(edit self, edit probes: [Probe], bars: [Bar], need: Need =
 
   if @positions() > positions_per_bucket * @shared.bucket_count() { @shared.grow() }
 
-  share = (@positions() / round_divisor).clamp(@shortest_round, longest_round)
+  share =
+    ((@positions() - @earlier_positions) / round_divisor).clamp(@shortest_round, longest_round)
   picks = planner.pick(probes, bars, @shape.board, @active_count, need)
   busy_count = min(picks.size, @active_count)
   for at, pick in take picks {
