@@ -390,3 +390,14 @@ test "a sure move that was taken back is suggested until a better one is found" 
   expect analysis.report().suggestion == disc_on("e6")
   expect range_of(disc_on("e6"), analysis.report()) == exactly(7)
 }
+
+test "a tried move that's known to draw doesn't hold up an easy win" {
+  start = parsed("O...O.X./OOOO.OOO/OOO.OOOO/..OXOXXX/..OOOXXX/..OOOXXX/..O.OOOX/.OOOOOO.")
+  options = Options { workers: 1 }
+  var tried = Analysis.new(start, options), fresh = Analysis.new(start, options)
+  tried.play(disc_on("b5"))
+  while tried.report().range.highest > 0 { expect tried.think(:who_wins, 1) == :budget_spent }
+  tried.take_back_checked(fresh.report())
+  expect range_of(disc_on("b5"), tried.report()).lowest == 0
+  expect tried.cost_of(:who_wins) <= fresh.cost_of(:who_wins)
+}

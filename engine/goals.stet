@@ -79,8 +79,9 @@ pub fn questions(goal: Goal, standing: Standing, first: FirstBars, board: Cells)
     return about_each_move(standing, first.of_moves else return [])
   }
 
-  bar = next_bar(first.of_position else return [], standing.range)
-  about_best_move(standing, board, if goal == :who_wins { bar.clamp(-1, 0) } else { bar })
+  likely = next_bar(first.of_position else return [], standing.range)
+  bar = if goal == :who_wins { likely.clamp(-1, 0) } else { likely }
+  about_best_move(standing, board, bar, likely)
 }
 
 // A bar stays where it started until an end of the range passes it, and then follows that end. For
@@ -88,8 +89,10 @@ pub fn questions(goal: Goal, standing: Standing, first: FirstBars, board: Cells)
 fn next_bar(first: Bar, range: Range) -> Bar { min(max(first, range.lowest), range.highest - 1) }
 
 // Asks about the moves that may pass the bar, in the order that a probe of the position would. One
-// that passed the last bar goes first.
-fn about_best_move(standing: Standing, board: Cells, bar: Bar) -> List<Question> {
+// that passed the last bar goes first, unless the position's margin is `likely` to be higher. A
+// move that was tried and taken back may be known to draw, and be far harder to win with than
+// another.
+fn about_best_move(standing: Standing, board: Cells, bar: Bar, likely: Bar) -> List<Question> {
   claim are_about(result, standing)
 
   var asked = List<Question>()
@@ -100,7 +103,7 @@ fn about_best_move(standing: Standing, board: Cells, bar: Bar) -> List<Question>
   empty = standing.position.empty() & board
   asked.sorted_by(question => {
     (
-      standing.choices[question.at].range.lowest < bar,
+      standing.choices[question.at].range.lowest < max(bar, likely),
       -ordering.promise_for(question.child, empty, bar),
     )
   })
