@@ -102,9 +102,10 @@ fn hints_at_the_opening() -> Bool {
 }
 
 // Plays a game out with two analyses, which get the same calls. Each move is a hint, or else
-// random.
+// random, and now and then a few are taken back.
 fn fault_in_game(start: Position, options: Options, edit rng: random.Rng) -> Text? {
   var analysis = Analysis.new(start, options), twin = Analysis.new(start, options)
+  var earlier = List<Report>()
   while not analysis.report().position.is_over() {
     for _ in 0..rng.below(4) {
       (goal, budget) = (Goal.all[rng.below(3)], 1 + rng.below(1 << rng.below(20)))
@@ -126,8 +127,19 @@ fn fault_in_game(start: Position, options: Options, edit rng: random.Rng) -> Tex
       return "a range is wrong"
     }
 
+    if rng.below(8) == 0 {
+      for _ in 0..=rng.below(4) {
+        before = earlier.pop() else break
+        _ = twin.take_back()
+        if not takes_back_to(edit analysis, before) { return "taking back lost what was known" }
+      }
+
+      continue
+    }
+
     entry = report.moves[rng.below(report.moves.size)]
     move = if rng.below(2) == 0 { entry.move } else { report.suggestion else panic("it has moves") }
+    earlier.push(report)
     analysis.play(move)
     twin.play(move)
     if not is_within(analysis.report().range.opposite(), range_of(move, report)) {
@@ -136,6 +148,16 @@ fn fault_in_game(start: Position, options: Options, edit rng: random.Rng) -> Tex
   }
 
   none
+}
+
+fn takes_back_to(edit analysis: Analysis, before: Report) -> Bool {
+  left = analysis.report()
+  move = analysis.take_back()
+  report = analysis.report()
+  report.position == before.position
+    and report.positions_searched == left.positions_searched
+    and is_narrower(report, before)
+    and is_within(range_of(move, report), left.range.opposite())
 }
 
 fn range_of(move: Move, report: Report) -> Range {

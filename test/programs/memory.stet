@@ -19,8 +19,10 @@ const position_bytes = 5
 const most_past_limit = 50_000
 
 // An analysis has `max_positions` as its budget, in one think or shared out over the rest of a
-// game.
-type Call = solve | score_moves | think | follow
+// game. To replay is to play a game out and take it all back, many times over.
+type Call = solve | score_moves | think | follow | replay
+
+const replay_count = 50
 
 data Case { position: Position, call: Call, options: Options }
 
@@ -34,8 +36,14 @@ fn cases() -> List<Case> {
   // These search for long enough to take all that they may.
   for (memory_bytes, max_positions) in [(8 * mebibyte, 100_000_000), (64 * mebibyte, 20_000_000)] {
     options = Options { memory_bytes, max_positions }
-    for call in [Call.solve, Call.follow] { all.push(Case { position: opening(), call, options }) }
+    for call in [Call.solve, Call.follow, Call.replay] {
+      all.push(Case { position: opening(), call, options })
+    }
   }
+
+  // The moves that can be taken back have to fit in one worker's own memory.
+  least = Options { memory_bytes: 0, max_positions: 500_000, workers: 1 }
+  all.push(Case { position: opening(), call: :replay, options: least })
 
   var rng = random.new(1)
   for number in 0..140 {
@@ -75,6 +83,8 @@ fn main() -> u8 {
   before = peak_bytes()
   if case.call == :follow {
     follow(case)
+  } else if case.call == :replay {
+    replay(case)
   } else if not gives_up(case) and case.position == opening() {
     return io.report(1, "case {number} should have given up at its limit")
   }
@@ -93,6 +103,19 @@ fn follow(case: Case) {
     analysis.play(move)
     for goal in Goal.all {
       _ = analysis.think(goal, min(1 + limit / 100, limit - analysis.report().positions_searched))
+    }
+  }
+}
+
+fn replay(case: Case) {
+  limit = limit_of(case.options)
+  var analysis = Analysis.new(case.position, case.options), rng = random.new(1)
+  for _ in 0..replay_count {
+    while rng.choice(analysis.report().position.moves()) is some(move) { analysis.play(move) }
+    while analysis.report().position != case.position {
+      _ = analysis.take_back()
+      left = limit - analysis.report().positions_searched
+      _ = analysis.think(Goal.all[rng.below(3)], min(1 + limit / 1000, left))
     }
   }
 }
