@@ -1,6 +1,8 @@
 // The rules of NOTES.md, as laws about the calls that users make. This file is only here for its
 // proofs.
+import ./engine/analysis { Analysis }
 import ./engine/flips
+import ./engine/goals { Goal }
 import ./engine/grid { Cell, has }
 import ./engine/position { Move, Position, try_move }
 import ./engine/rules { can_place, is_in_sight, is_trapped, traps_any }
@@ -133,4 +135,25 @@ pub proof fn some_move_is_perfect(position: Position) {
   }
 
   position.best_move_is_perfect()
+}
+
+// Plays the moves in turn, as far as they're legal, and thinks after each. Then it takes them back.
+pub fn try_line(edit followed: Analysis, moves: [Move], goal: Goal, budget: Int) {
+  // No take-back is refused, and it ends at the very same position, with no range any wider.
+  claim succeeds
+  claim followed.report().keeps((old followed).report())
+  claim followed.has_the_past_of(old followed)
+  decreases moves.size
+
+  prove followed.report().keeps(followed.report())
+  move = moves.first() else return
+  followed.play(move) catch _ { return }
+  prove followed.follows(old followed, move)
+  _ = followed.think(goal, budget)
+  prove followed.follows(old followed, move)
+
+  // allow(deep-input): Each call plays a move, and a game has at most 128.
+  try_line(edit followed, moves[1..], goal, budget)
+  prove followed.follows(old followed, move)
+  _ = followed.take_back()
 }

@@ -24,7 +24,15 @@ NothingToTakeBack is Shown {
 }
 
 // A move that was played, and what was known just before it.
-pub data Turn { before: Standing, move: Move }
+data Turn { before: Standing, move: Move }
+
+// Each move leads to the position of the next, and the last one to `end`.
+spec fn lead_to(turns: [Turn], end: Position) -> Bool {
+  every at, turn in turns {
+    try_move(turn.before.position, turn.move)
+      == if at + 1 < turns.size { turns[at + 1].before.position } else { end }
+  }
+}
 
 // The unfinished work on a question.
 type Inquiry { question: Question, probe: Probe }
@@ -49,13 +57,26 @@ pub type Analysis {
 }
   claim solver.is_in(@standing.position, @reach), @search.is_true(@reach.cells())
   claim are_under_way(@inquiries, @reach.cells())
+  claim lead_to(@turns, @standing.position)
 
 // The position that it's thinking about.
 pub spec fn Analysis.position(self) -> Position { @standing.position }
 
+// The same moves can be taken back, to the same knowledge.
+pub spec fn Analysis.has_the_past_of(self, other: Analysis) -> Bool {
+  identical(@turns, other.turns)
+}
+
+// Its last move was played from the earlier analysis, and the moves before that are the same.
+pub spec fn Analysis.follows(self, earlier: Analysis, move: Move) -> Bool {
+  @turns.last() is some(last)
+    and identical(last, Turn { before: earlier.standing, move })
+    and identical(@turns[..@turns.size - 1], earlier.turns)
+}
+
 // It searches nothing yet. `max_positions` plays no part, since each think has its own budget.
 pub fn Analysis.new(start: Position, options: Options = Options {}) -> Analysis {
-  claim result.position() == start
+  claim result.position() == start, result.turns.is_empty()
 
   reach = Reach.new(start.board, start.black, start.white)
   search = solver.search_for(start, reach, Options { ..options, max_positions: none })
@@ -73,7 +94,7 @@ pub fn Analysis.report(self) -> Report {
 // Searches until the goal is met, or it has looked at `budget` more positions. Each worker may go
 // up to 50,000 past that.
 pub fn Analysis.think(edit self, goal: Goal, budget: Int) -> Outcome {
-  claim @position() == (old self).position()
+  claim @position() == (old self).position(), @has_the_past_of(old self)
   claim if result == :goal_met { goals.is_reached(goal, @report()) }
 
   before = @search.positions()
@@ -93,7 +114,7 @@ pub fn Analysis.play(edit self, move: Move) fails IllegalMove {
   claim if fails {
     identical(self, old self)
   } else {
-    try_move((old self).position(), move) == @position()
+    try_move((old self).position(), move) == @position() and @follows(old self, move)
   }
 
   proof solver.stays_in(@standing.position, move, @reach)
@@ -115,7 +136,30 @@ pub fn Analysis.play(edit self, move: Move) fails IllegalMove {
 // Goes back to before the last move, and returns that move. It keeps what was known there, and adds
 // what's been found since of the move. It searches nothing.
 pub fn Analysis.take_back(edit self) -> Move fails NothingToTakeBack {
+  claim fails == (old @turns).is_empty()
+  claim if fails { identical(self, old self) }
+
+  // It's back where the move was played, and has lost nothing that was known there.
+  claim every earlier: Analysis {
+    every last: Move {
+      if (old self).follows(earlier, last) {
+        succeeds
+          and result == last
+          and @position() == earlier.position()
+          and @has_the_past_of(earlier)
+          and @report().keeps(earlier.report())
+      }
+    }
+  }
+
+  // Nor has it lost what was known of the position that the move led to.
+  claim if succeeds {
+    try_move(@position(), result) == (old self).position()
+      and @report().knows(result, (old self).report().range.opposite())
+  }
+
   Turn { before, move } = @turns.pop() else fail NothingToTakeBack {}
+  spec kept = before
   left = replace(edit @standing, before)
   @standing.learn_from(move, left)
   (@first_bars, @inquiries) = (FirstBars {}, [])
@@ -123,6 +167,13 @@ pub fn Analysis.take_back(edit self) -> Move fails NothingToTakeBack {
   Position { board, black, white, .. } = @standing.position
   @reach = Reach.new(board, black, white)
   @search.go_back(@reach.cells(), black | white)
+  prove every count: Int {
+    @standing.report(@search.positions()).keeps(kept.report(count))
+  } by {
+    @standing.report_keeps(kept, @search.positions(), count)
+  }
+
+  proof @standing.report_knows(move, left.range.opposite(), @search.positions())
   move
 }
 

@@ -67,6 +67,21 @@ spec fn is_fit_to_suggest(hint: RangedMove, moves: [RangedMove], range: Range) -
   }
 }
 
+// It's of the same position, and no range is wider than in the earlier report.
+pub spec fn Report.keeps(self, earlier: Report) -> Bool {
+  opaque
+  @position == earlier.position and @range.is_within(earlier.range) and every was in earlier.moves {
+    any entry in @moves { entry.move == was.move and entry.range.is_within(was.range) }
+  }
+}
+
+// The move's range is no wider than `known`, and the position's lowest is no less than the move's.
+pub spec fn Report.knows(self, move: Move, known: Range) -> Bool {
+  any entry in @moves {
+    entry.move == move and entry.range.is_within(known) and @range.lowest >= entry.range.lowest
+  }
+}
+
 spec fn moves_of(entries: [RangedMove]) -> [Move] { entries.map(entry => entry.move) }
 
 // A legal move and where it leads. The guess at its margin is in sixteenths of a disc.
@@ -125,7 +140,7 @@ pub fn Standing.after(self, move: Move) -> Standing fails IllegalMove {
 // Adds what's known of the position that a move leads to.
 pub fn Standing.learn_from(edit self, move: Move, later: Standing) {
   proved require try_move(@position, move) == later.position
-  claim @is_narrowed_from(old self)
+  claim @is_narrowed_from(old self), @knows(move, later.range.opposite())
 
   at = @choices.find_where(choice => choice.move == move) else panic("each legal move is a choice")
   @narrow(at, later.range.opposite())
@@ -134,7 +149,8 @@ pub fn Standing.learn_from(edit self, move: Move, later: Standing) {
 // Adds to what's known of a move.
 pub fn Standing.narrow(edit self, at: Size, found: Range) {
   proved require at < @choices.size, found.lowest <= @choices[at].margin() <= found.highest
-  claim @is_narrowed_from(old self)
+  claim @is_narrowed_from(old self), @choices[at].range.is_within(found)
+  claim @range.lowest >= @choices[at].range.lowest
 
   @choices[at].range = @choices[at].range.within(found)
   @deduce()
@@ -150,6 +166,7 @@ pub fn Standing.reguess(edit self, at: Size, guess: Int) {
 // A position's margin is that of its best move.
 fn Standing.deduce(edit self) {
   claim @is_narrowed_from(old self)
+  claim every choice in @choices { @range.lowest >= choice.range.lowest }
 
   proof @has_the_best_margin()
   lowest = @choices.map(choice => choice.range.lowest).max() else return
@@ -204,6 +221,7 @@ pub fn Standing.report(self, positions_searched: Int) -> Report {
   claim result.position == @position, result.range == @range, result.is_true()
   claim result.has_its_verdict(), result.has_its_suggestion()
   claim result.suggestion == @suggested()?.move
+  claim is_permutation(result.moves, @ranged_moves())
 
   moves = @choices.map(choice => RangedMove { move: choice.move, range: choice.range })
   spec listed = moves

@@ -43,6 +43,27 @@ pub spec fn Standing.is_narrowed_from(self, before: Standing) -> Bool {
     }
 }
 
+pub spec fn Standing.knows(self, move: Move, known: Range) -> Bool {
+  any choice in @choices {
+    choice.move == move and choice.range.is_within(known) and @range.lowest >= choice.range.lowest
+  }
+}
+
+pub spec fn Standing.ranged_moves(self) -> [RangedMove] {
+  @choices.map(choice => RangedMove { move: choice.move, range: choice.range })
+}
+
+// A report shows all that's known, so it's no wider if the standing isn't.
+pub proof fn Standing.report_keeps(self, before: Standing, count: Int, earlier_count: Int) {
+  require @is_narrowed_from(before)
+  claim @report(count).keeps(before.report(earlier_count))
+}
+
+pub proof fn Standing.report_knows(self, move: Move, known: Range, count: Int) {
+  require @knows(move, known)
+  claim @report(count).knows(move, known)
+}
+
 proof fn no_move_is_better(position: Position, move: Move) {
   claim if try_move(position, move) is some(next) {
     -next.perfect_margin() <= position.perfect_margin()
