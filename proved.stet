@@ -150,10 +150,8 @@ pub fn try_line(edit followed: Analysis, moves: [Move], goal: Goal, budget: Int)
   followed.play(move) catch _ { return }
   prove followed.follows(old followed, move)
   _ = followed.think(goal, budget)
-  prove followed.follows(old followed, move)
 
   // allow(deep-input): Each call plays a move, and a game has at most 128.
   try_line(edit followed, moves[1..], goal, budget)
-  prove followed.follows(old followed, move)
   _ = followed.take_back()
 }

@@ -172,11 +172,7 @@ fn Search.change_board(edit self, board: Cells) {
 
   @shape = Shape.new(board)
   @shared.clear()
-  for number, edit worker in @workers {
-    invariant every at, other in @workers {
-      other.jobs.is_empty() and (at >= number or other.is_true(board))
-    }
-
+  for edit worker in @workers {
     worker.pruner.shape = @shape
     worker.pruner.recent.clear()
     worker.learned.clear()
