@@ -36,14 +36,16 @@ fn cases() -> List<Case> {
   // These search for long enough to take all that they may.
   for (memory_bytes, max_positions) in [(8 * mebibyte, 100_000_000), (64 * mebibyte, 20_000_000)] {
     options = Options { memory_bytes, max_positions }
-    for call in [Call.solve, Call.follow, Call.replay] {
-      all.push(Case { position: opening(), call, options })
-    }
+    for call in [Call.solve, Call.follow] { all.push(Case { position: opening(), call, options }) }
   }
 
-  // The moves that can be taken back have to fit in one worker's own memory.
+  // In the first, the moves that can be taken back have to fit in one worker's own memory. The
+  // second takes all that it may.
   least = Options { memory_bytes: 0, max_positions: 500_000, workers: 1 }
-  all.push(Case { position: opening(), call: :replay, options: least })
+  full = Options { memory_bytes: 8 * mebibyte, max_positions: 10_000_000 }
+  for options in [least, full] {
+    all.push(Case { position: opening(), call: :replay, options })
+  }
 
   var rng = random.new(1)
   for number in 0..140 {
