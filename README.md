@@ -1,5 +1,5 @@
 # discs
-A Stet package for sandwich-and-flip games, such as Othello, on boards with holes. It finds moves and flips, marks discs that can never flip again, and solves endings exactly, at some 50 million positions a second on four cores. An analysis gives hints at any time, and follows a game. A board is any shape that fits in 8 rows and 8 columns.
+A Stet package for sandwich-and-flip games, such as Othello, on boards with holes. It finds moves and flips, marks discs that can never flip again, and solves endings exactly, at some 50 million positions a second on four cores. An analysis gives hints at any time, and follows a game forward and back. A board is any shape that fits in 8 rows and 8 columns.
 
 Add it to your project with `stet add PATH_TO_THIS_FOLDER games/discs`.
 
@@ -72,6 +72,7 @@ fn main() {
 | `analysis.think(goal, budget)` | Searches until the goal is met or it has looked at `budget` more positions, and returns `:goal_met` or `:budget_spent`. It never fails. Each worker may go 50,000 positions past the budget. |
 | `analysis.report()` | Says what's known so far, without searching |
 | `analysis.play(move)` | Follows a move or a pass, without searching, and keeps what's known of it. An illegal move fails as `after` does, and changes nothing. |
+| `analysis.take_back()` | Goes back one move or pass, without searching, and returns it. Where the analysis began, it fails with `NothingToTakeBack`, and changes nothing. |
 
 | Goal | It's met once | Positions, for 22 to 24 empty cells |
 |-|-|-|
@@ -88,6 +89,32 @@ A report has these fields, and its margins are those of the player to move:
 
 Toward one goal, any budgets end in the very same report as one long think. `max_positions` plays no part, and what's said of memory above holds for an analysis's whole life. `play` passes once over the memory that's in use, which takes a few milliseconds for 64 MiB.
 
+### Taking a move back
+This is demo/take_back.stet, which prints `e2 gives -7 to -7`, and then why there's no other move to take back:
+
+```stet
+import games/discs
+
+fn main() {
+  start = discs.parse("#X...#\nXX...O\nXXOOOO\nXXXXOO\n.#OXOO\n#..O.#", :black)
+  var analysis = discs.Analysis.new(start)
+  analysis.play(:place(12))  // This is e2.
+  _ = analysis.think(:margin, 500_000)
+
+  // It's Black's turn again, and what was found for White is now known of the move.
+  tried = analysis.take_back()
+  for entry in analysis.report().moves {
+    if entry.move == tried and tried is :place(cell) {
+      Console.print("{discs.name(cell)} gives {entry.range.lowest} to {entry.range.highest}")
+    }
+  }
+
+  _ = analysis.take_back() catch refusal { return Console.print("{refusal}") }
+}
+```
+
+Every range is at least as tight as when the move was played, and the move also keeps the range of the position that it led to. The count of positions stays as it is, and any legal move can then be played. Work that hadn't yet narrowed a range when the move was played isn't kept, but thinking is about as quick as in a new analysis, or quicker. Each move that can be taken back holds a kilobyte or two, which counts as a worker's own memory.
+
 ## How it works
 | In engine/ | |
 |-|-|
@@ -97,7 +124,7 @@ Toward one goal, any budgets end in the very same report as one long think. `max
 | reach | Empty cells that nobody can ever play, such as those behind a wall, are searched as holes. |
 | rays, rows | The search's own parallel prefix, which makes eight moves at once. |
 | search, planner, worker, probes | The search goes in rounds. A planner gives each thread the branches that are surest to be needed. |
-| analysis, goals, standing, ranges | An analysis keeps a range for each move, and asks the same search whether a move's margin is above a bar. It goes a round at a time, and a budget only decides how many. |
+| analysis, goals, standing, ranges | An analysis keeps a range for each move, and asks the same search whether a move's margin is above a bar. It goes a round at a time, and a budget only decides how many. It saves its ranges at each move, so that it can go back. |
 | pruning, memo, recent | It drops a position once the enemy's permanent discs, or what it remembers, show that it can't be good enough. The memo starts small, and grows eightfold between rounds. |
 | last_cells, last_three | The last eight empty cells stay in vectors, and regions with an odd number of them go first. |
 | children, ordering, regions, lookahead | Earlier, moves that leave few replies go first. From 12 empty cells, a network's estimate counts too, and odd regions get a bonus. |
@@ -142,11 +169,13 @@ These hold on every board. The laws are in proved.stet, discs.stet and engine/an
 - Its moves are legal, each keeps that margin, and they end the game with it. Its permanent discs are those of `position.permanent()`.
 - `score_moves` gives each legal move with the margin of perfect play after it, best first.
 
-**An analysis.** Whatever the budgets, goals, options and moves played:
+**An analysis.** Whatever the budgets, goals, options, and moves played or taken back:
 - A report is of the position that the moves have led to, and lists its legal moves. Every range in it contains the margin of perfect play. The verdict is the one that the position's range gives, so it's never wrong.
 - A move is suggested unless the game is over. If any move's lowest is 0 or more, it has the greatest lowest. Otherwise its highest isn't below the position's lowest.
 - When `think` says that who wins is met, the verdict is known and the suggested move keeps it. For the margin, the position's range is exact and the suggested move reaches it. For every move, each move's range is exact.
 - `play` refuses just the moves that `after` does, and then changes nothing.
+- `take_back` returns the last move that's still played, and gives exactly the position before it, with the same player to move. It's refused just when there's no such move, and then changes nothing.
+- After it, the position's range and each move's is at least as tight as when the move was played. That move's is also at least as tight as the position just left, seen from the other side, and the position's lowest is no less than that move's.
 
 **Where the proofs stop.** `after` and `permanent` are proved to end, and never to panic. The search and an analysis aren't: their proofs say that an answer is right, and not that there'll be one. Some of its indexes and sums are checked at run time, and so is that a worker's branch goes back to the position that it was taken from. A bug there would panic, and not give a wrong margin. The proofs start from a `Position`, so they don't cover reading one from a drawing.
 
@@ -154,10 +183,11 @@ These hold on every board. The laws are in proved.stet, discs.stet and engine/an
 The tests compare the package with a plain version that works a cell at a time (tests/plain.tests), on generated boards with holes. The scripts in test/ run the larger positions in test/programs/ as optimized builds, on real threads.
 - **The solver does return an answer,** with no panic. Its margins are compared with the plain version's up to 13 empty cells, with a textbook search's on boards with holes at 18 to 20, and with five published Othello endings of 20 to 23. Tests also run 2 to 8 workers in very short rounds and with little memory, and give a small ending any values of the options.
 - **A limit that's enough changes nothing, and one that's far too low stops the search.** The first is tried on endings of up to 20 empty cells, with 1 to 8 workers and with a memo that grows. The second is tried on 24 to 53 with limits of up to half a million, on the opening with 100 million, and on searches whose count starts at a trillion. A search may pass its limit by at most 50,000 positions for each worker.
-- **A search keeps within `memory_bytes`, and a short one holds little.** One test counts the bytes that its tables ask for. test/memory.sh measures the peaks of some 100 searches and 50 analyses, half of which follow a game to its end, with 1 to 8 workers and up to 2 TiB allowed. A worker's own memory isn't capped by the code: those searches need under 1 MiB for each, and so did the worst of some 3,000 odd boards that were measured by hand.
+- **A search keeps within `memory_bytes`, and a short one holds little.** One test counts the bytes that its tables ask for. test/memory.sh measures the peaks of some 100 searches and 50 analyses, half of which follow a game to its end, with 1 to 8 workers and up to 2 TiB allowed. Two of them play 50 games out and take every move back. A worker's own memory isn't capped by the code: those searches need under 1 MiB for each, and so did the worst of some 3,000 odd boards that were measured by hand.
 - **An analysis gets somewhere.** The proofs would allow ranges that never narrow. Tests check that it meets its goals, that no range widens, that a move keeps its range, that permanent discs bound the first report, and that hints are sensible. Its ranges are compared with the plain version's up to 9 empty cells, and with the solver's up to 24.
 - **Thinking in slices gives what one think gives,** and passes a budget by at most 50,000 positions for each worker. Slices are tried on generated endings of up to 18 empty cells, with 1 to 8 workers, and on one deeper ending. Budgets are tried through whole games.
 - **What each goal costs.** test/costs.sh checks it at 18 to 20 empty cells, and slow/costs.sh, which takes a few minutes and isn't part of the gate, at 22 to 24.
+- **Taking back leaves the count as it is, and doesn't slow the thinking.** test/going_back.sh walks back through games after a long think, up to 18 empty cells. Over all of them, each goal may take a tenth more positions than new analyses do, and takes fewer. A single position can take more, since its moves may be asked about in another order.
 - **Which discs get marked permanent.** The proofs would allow marking none, so tests have drawings for each way of finding them, and check every entry of the line table.
 - **Which empty cells the search leaves out.** The proofs would allow leaving them all in, so tests check that nooks, and walled-off rooms with at most one side's discs, cost no more than holes. Other cells that can't be played may still slow it.
 - **The same call gives the same solution,** and the same calls the same reports.
