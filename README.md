@@ -162,7 +162,7 @@ These hold on every board. The laws are in proved.stet, discs.stet and engine/an
 
 **Permanent discs**
 - A disc that's marked permanent never flips in any later legal play, and no move takes its mark away.
-- The bound that pruning returns comes from the enemy's permanent discs, and perfect play can't beat it.
+- When pruning drops a position because of the enemy's permanent discs, perfect play can do no better there than those discs allow.
 
 **Margins.** Perfect play here is minimax over the moves that `after` accepts. Whenever the solver returns an answer:
 - The margin that `solve` gives is that of perfect play. So pruning never changes it, and nor does leaving out cells that can't be played, the number of workers, the memory, the limit or the network.
@@ -171,11 +171,11 @@ These hold on every board. The laws are in proved.stet, discs.stet and engine/an
 
 **An analysis.** Whatever the budgets, goals, options, and moves played or taken back:
 - A report is of the position that the moves have led to, and lists its legal moves. Every range in it contains the margin of perfect play. The verdict is the one that the position's range gives, so it's never wrong.
-- A move is suggested unless the game is over. If any move's lowest is 0 or more, it has the greatest lowest. Otherwise its highest isn't below the position's lowest.
-- When `think` says that who wins is met, the verdict is known and the suggested move keeps it. For the margin, the position's range is exact and the suggested move reaches it. For every move, each move's range is exact.
+- A move is suggested unless the game is over. If any move's lowest is 0 or more, the suggestion has the greatest lowest. Otherwise it's a guess, whose highest isn't below the position's lowest. Until a goal is met in this position, the suggestion may fail to win even when the verdict is a win.
+- When `think` returns `:goal_met` for `:who_wins`, the verdict is known and the suggested move keeps it. For `:margin`, the position's range is exact and the suggested move reaches it. For `:every_move`, each move's range is exact.
 - `play` refuses just the moves that `after` does, and then changes nothing.
 - `take_back` returns the last move that's still played, and gives exactly the position before it, with the same player to move. It's refused just when there's no such move, and then changes nothing.
-- After it, the position's range and each move's is at least as tight as when the move was played. That move's is also at least as tight as the position just left, seen from the other side, and the position's lowest is no less than that move's.
+- After a take-back, the ranges of the position and its moves are at least as tight as when the move was played. The move taken back also gains the range of the position just left, seen from the other side, and the position's lowest is at least that move's. This doesn't cover the ranges of the replies to that move, which may have to be found again if it's replayed.
 
 **Where the proofs stop.** `after` and `permanent` are proved to end, and never to panic. The search and an analysis aren't: their proofs say that an answer is right, and not that there'll be one. Some of its indexes and sums are checked at run time, and so is that a worker's branch goes back to the position that it was taken from. A bug there would panic, and not give a wrong margin. The proofs start from a `Position`, so they don't cover reading one from a drawing.
 
@@ -187,7 +187,7 @@ The tests compare the package with a plain version that works a cell at a time (
 - **An analysis gets somewhere.** The proofs would allow ranges that never narrow. Tests check that it meets its goals, that no range widens, that a move keeps its range, that permanent discs bound the first report, and that hints are sensible. Its ranges are compared with the plain version's up to 9 empty cells, and with the solver's up to 24.
 - **Thinking in slices gives what one think gives,** and passes a budget by at most 50,000 positions for each worker. Slices are tried on generated endings of up to 18 empty cells, with 1 to 8 workers, and on one deeper ending. Budgets are tried through whole games.
 - **What each goal costs.** test/costs.sh checks it at 18 to 20 empty cells, and slow/costs.sh, which takes a few minutes and isn't part of the gate, at 22 to 24.
-- **Taking back leaves the count as it is, and doesn't slow the thinking.** test/going_back.sh walks back through games after a long think, up to 18 empty cells. Over all of them, each goal may take a tenth more positions than new analyses do, and takes fewer. A single position can take more, since its moves may be asked about in another order.
+- **Taking back leaves the count as it is, and shouldn't slow the thinking.** test/going_back.sh walks back through games after a long think, up to 18 empty cells. Over all of them, each goal may take a tenth more positions than new analyses do, and takes fewer. A single position can take more, since its moves may be asked about in another order. In some one-sided positions with over 20 empty cells, the margin takes over a thousand times as many, which is an open bug in REVIEWS.md.
 - **Which discs get marked permanent.** The proofs would allow marking none, so tests have drawings for each way of finding them, and check every entry of the line table.
 - **Which empty cells the search leaves out.** The proofs would allow leaving them all in, so tests check that nooks, and walled-off rooms with at most one side's discs, cost no more than holes. Other cells that can't be played may still slow it.
 - **The same call gives the same solution,** and the same calls the same reports.
