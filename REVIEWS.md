@@ -32,3 +32,37 @@ All of it was through a separate program that added the package, as optimized bu
 - Drawings that were empty, all holes, one row or column, too large or uneven, or had CR LF, blank lines or other symbols.
 - A walled-off room with both sides' discs, whose cells can't all be played. It cost 1.7 times the positions of holes, which README.md allows.
 - Memory wasn't measured again.
+
+## 2027-01-09, a second look
+One more bug, again in speed. No wrong margin or panic was found. The bug above wasn't tried again, and the code hasn't changed since.
+
+### Bug: `solve` can take two minutes on an ending that the package settles in 46 ms
+**Input.** From Othello's standard opening, play f5 f6 e6 d6 f7 g5 c4 g6 h5 h6 d7 h4 g7 e7 g4 e8 f8 d8 c8, which gives the first position below. Call `solve`. No move is taken back here.
+
+**Right answer.** A margin of 64 and its line, in a second or so at most. SPEC.md says that the package solves endings quickly, and README.md that the margin takes "about as many" positions in an analysis as in `solve`. A new analysis finds this margin in 613,373 positions. Following its hints, with `think(:margin, …)` at each move, gives a whole perfect line for 126 more.
+
+**What it did.** It gave 64 after 2.3 billion positions and 121 s, on four idle cores. With the limit of 50 million from README.md's first example, it fails with `TooManyPositions`. The others in the table are alike, and in the last two it's the analysis that's slow. Each analysis is new, and thinks about `:margin`.
+
+| Position | Margin | `solve` | An analysis |
+|-|-:|-:|-:|
+| `......../......../......../..XXX.XO/...XXXOO/...XXOOO/...XOXX./..XXXX..`, White | 64 | 2,287,863,625 (121 s) | 613,373 (46 ms) |
+| `......../..X.X.O./..XXXX../X.XXOXX./OXOOXX../OXXXX.../OOOX..../OOOOOO..`, Black | −62 | 346,355,061 (28 s) | 178,037 (9 ms) |
+| `..O...../OOOX..X./O.X..X../OXXXX.../OOXXXX../OXXXXXXX/OXXXX.O./O......O`, Black | −62 | 499,580,236 (16 s) | 150,310 (6 ms) |
+| `......../..O.O.../..OOOOOO/...OXXO./..OXOOXO/..OOOXXX/..OOXXXX/....XXXX`, Black | 64 | 1,206,707 (56 ms) | 420,027,879 (19 s) |
+| `......../O.O..O.O/.OOOOOOX/..OOXOXX/..OOOXOO/.OOOXXO./.OOOOOXX/.OOOO.OX`, Black | 64 | 71,199 (3 ms) | 19,419,839 (0.3 s) |
+
+**It's far more common with `workers: 1`,** though README.md says that one worker "does less work". On `......O./OO...O../OOOOO.../OOOOO.../XOXXO.../.OXXOO../.OOXO.../XXXXXX..`, with Black to move, `solve` gives 64 in 122,863 positions (5 ms) with four workers, 63,749 with two, and 547,170,163 (40 s) with one.
+
+All of these come from legal games of a good player against a beginner, and nearly all of the slow ones that were run to the end are wipeouts, or within a few discs of one. Such games gave 14,848 positions with 22 or more empty cells that either `solve` or an analysis settles in under 200,000. Over 10 million were taken by `solve` in 10 of them, by an analysis in 2, and by `solve` with one worker in 184. The last review's bug is also in one-sided positions, so try its inputs and these together.
+
+### For the owner to decide
+**Should a hint be able to lose the game on the next move?** From the standard opening, play d3 e3 f4 g3 f3 c3 c4 c5. Only c2 keeps White from ending the game at once, and it's the hint before any thinking. After `think(:who_wins, 500_000)`, as in README.md's example, the hint is e2, and it still is with a budget of 50 million. White replies e1, and wins by 14 discs to none. NOTES.md allows this, since the hint is a guess. In 1,374 early positions of random games, some of them repeats, in which some moves but not all lose at once, the hint was such a move in 264 before any thinking, and in 7 after that think.
+
+### What was tried
+All of it was through a separate program that added the package, as optimized builds.
+- **Costs,** on some 40,000 positions from games between random, greedy and good players, on nine boards from 4 by 8 to 8 by 8. `solve` was compared with an analysis, and in most of them with one worker, or also with a mirror image. That found the bug.
+- **Thinking after `play`, or after another goal,** against a new analysis, 10,800 times. In all it took a quarter less, and the worst that turned up took 13 times as much, at 5 million positions.
+- **Memory,** which the last review left out: 22 analyses of up to 2 billion positions, with 1 to 256 workers and 0 bytes to 1 TiB allowed, most of them switching goals. All kept within README.md's limits, at under 0.7 MiB for each worker.
+- **The same call gives the same result** on one core and on four, without AVX-512 (under valgrind), and from 24 callers in threads or in tasks. A JavaScript build gave the same margins and counts on two endings.
+- An empty walled-off room cost an analysis the same as holes, for each goal, on 300 endings.
+- Both benchmarks ran near README.md's figures (the review in 5.3 s against 4.4 s), and `play` took 7 ms with 64 MiB in use.
